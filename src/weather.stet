@@ -1,0 +1,57 @@
+// The true weather of one survey: a pressure for each hour, which is the same all over the range.
+import arrays
+import math { tau }
+import random { Rng }
+import ./calendar { Hour, hour_count }
+import ./thermometer { Pressure, standard_pressure }
+
+// What she can see of the weather. `sight` is in map squares.
+pub table Sky | title: Str | sight: Int {
+  clear       | "Clear"    | 5
+  fair        | "Fair"     | 4
+  overcast    | "Overcast" | 4
+  rain        | "Rain"     | 3
+  storm       | "Storm"    | 2
+}
+
+pub data Weather { pressures: [Pressure; hour_count], skies: [Sky; hour_count] }
+
+// `size` is in tenths of a hectopascal, and `period` is in hours.
+data Wave { size: F64, period: F64, phase: F64 }
+
+// Long swells carry the highs and lows, and short ones keep a trend from being a safe bet.
+const swells = [(85.0, 130.0), (75.0, 80.0), (45.0, 50.0), (14.0, 29.0), (3.0, 15.0)]
+
+fn Wave.new(edit rng: Rng, size: F64, period: F64) -> Wave {
+  Wave {
+    size: size * (0.7 + 0.6 * rng.float()),
+    period: period * (0.8 + 0.4 * rng.float()),
+    phase: tau * rng.float(),
+  }
+}
+
+fn Wave.at(self, hour: Int) -> F64 { @size * (tau * F64(hour) / @period + @phase).sin() }
+
+table sky_for(fairness: Int) -> Sky {
+  90..      => :clear
+  10..90    => :fair
+  -60..10   => :overcast
+  -130..-60 => :rain
+  else      => :storm
+}
+
+pub fn Weather.new(edit rng: Rng) -> Weather {
+  waves = swells.map(((size, period)) => Wave(edit rng, size, period))
+  pressures: [Pressure; hour_count] =
+    arrays.filled_by(hour => { standard_pressure + whole(waves.sum(wave => wave.at(hour))) })
+
+  // Damp air clouds the sky too, so the sky hints at the pressure and doesn't measure it.
+  damp = Wave(edit rng, 60.0, 37.0)
+  skies: [Sky; hour_count] = arrays.filled_by(hour => {
+    sky_for(pressures[hour] - standard_pressure - whole(damp.at(hour)))
+  })
+
+  Weather { pressures, skies }
+}
+
+fn whole(swing: F64) -> Int { swing.round().to_int() else panic("a wave's size is finite") }
