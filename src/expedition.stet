@@ -1,0 +1,121 @@
+// One survey, and all that the surveyor can do in it. The true heights and pressures are private
+// to this module.
+import random
+import ./calendar { Minute, deadline, hour_of }
+import ./grid { Direction, Place, square_count }
+import ./land { Land }
+import ./landscape
+import ./relief { Relief }
+import ./sight
+import ./weather { Sky, Weather }
+
+pub const starting_fuel = 4
+pub const pack_size = 5
+pub const gathering_minutes = 30
+const resting_minutes = 60
+
+// How many squares further she sees from a pass.
+const view_from_pass = 3
+
+pub table Refusal | message: Str {
+  too_late        | "The mail coach is waiting. All that's left is to stake your name on a pass (s)."
+  too_dark        | "It's too dark for that. You can still boil (b), or sleep until dawn (r)."
+  off_the_map     | "Your commission ends at the edge of the map."
+  too_steep       | "The crags are too steep to climb."
+  no_deadwood     | "There's no dry wood here. Look for deadwood in the forests."
+  pack_full       | "Your pack can't hold another bundle."
+}
+
+// `gathered` lists the places whose deadwood she has taken.
+pub type Expedition {
+  pub readonly land: Land,
+  relief: Relief,
+  weather: Weather,
+  pub readonly place: Place,
+  pub readonly time: Minute = calendar.dawn,
+  pub readonly fuel: Int = starting_fuel,
+  gathered: List<Place> = [],
+  seen: [Bool; square_count] = [false; square_count],
+}
+  // Her fuel is what she set out with and gathered, and no deadwood is gathered twice.
+  claim 0 <= @fuel <= pack_size and @fuel == starting_fuel + @gathered.size
+  claim every place in @gathered {
+    @land.deadwood.has(place) and @gathered.count(other => other == place) == 1
+  }
+
+  // Nothing that she does changes the mountains or the weather, or turns back the clock.
+  claim every method {
+    @land == old @land
+      and @relief == old @relief
+      and @weather == old @weather
+      and @time >= old @time
+  }
+
+pub fn Expedition.new(seed: Int) -> Expedition {
+  var rng = random.new(seed)
+  land = landscape.generate(edit rng)
+  relief = Relief(land, edit rng)
+  weather = Weather(edit rng)
+  var expedition = Expedition { land, relief, weather, place: land.station }
+  expedition.look_around()
+  expedition
+}
+
+pub fn Expedition.sky(self) -> Sky { @weather.skies[hour_of(@time)] }
+
+pub fn Expedition.has_seen(self, place: Place) -> Bool { @seen[place.index()] }
+
+pub fn Expedition.has_deadwood(self, place: Place) -> Bool {
+  @land.deadwood.has(place) and not @gathered.has(place)
+}
+
+pub fn Expedition.is_over(self) -> Bool { @time >= deadline }
+
+pub fn Expedition.walk(edit self, direction: Direction) {
+  claim if fails { identical(self, old self) }
+
+  @need_daylight()
+  next = @place.toward(direction) else fail Refusal.off_the_map
+  minutes = @land.ground(next).minutes else fail Refusal.too_steep
+  @place = next
+  @time += minutes
+  @look_around()
+}
+
+pub fn Expedition.gather(edit self) {
+  claim if fails {
+    identical(self, old self)
+  } else {
+    @fuel == old @fuel + 1 and @gathered == old @gathered + [@place]
+  }
+
+  @need_daylight()
+  if not @has_deadwood(@place) { fail Refusal.no_deadwood }
+  if @fuel == pack_size { fail Refusal.pack_full }
+  @gathered.push(@place)
+  @fuel += 1
+  @time += gathering_minutes
+}
+
+// Waits for an hour by day, and sleeps until dawn by night.
+pub fn Expedition.rest(edit self) {
+  claim if fails { identical(self, old self) }
+
+  @need_time()
+  @time = if calendar.is_dark(@time) { calendar.next_dawn(@time) } else { @time + resting_minutes }
+  @look_around()
+}
+
+fn Expedition.need_time(self) {
+  if @is_over() { fail Refusal.too_late }
+}
+
+fn Expedition.need_daylight(self) {
+  @need_time()
+  if calendar.is_dark(@time) { fail Refusal.too_dark }
+}
+
+fn Expedition.look_around(edit self) {
+  radius = @sky().sight + if @land.ground(@place) is :saddle { view_from_pass } else { 0 }
+  for place in sight.visible_from(@land, @place, radius) { @seen[place.index()] = true }
+}
