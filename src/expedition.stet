@@ -1,17 +1,20 @@
 // One survey, and all that the surveyor can do in it. The true heights and pressures are private
 // to this module.
-import random
+import random { Rng }
 import ./calendar { Minute, deadline, hour_of }
 import ./grid { Direction, Place, square_count }
 import ./land { Land }
 import ./landscape
+import ./reading { Reading }
 import ./relief { Relief }
 import ./sight
+import ./thermometer { is_true_reading, max_slip }
 import ./weather { Sky, Weather }
 
 pub const starting_fuel = 4
 pub const pack_size = 5
 pub const gathering_minutes = 30
+pub const boiling_minutes = 30
 const resting_minutes = 60
 
 // How many squares further she sees from a pass.
@@ -24,6 +27,7 @@ pub table Refusal | message: Str {
   too_steep       | "The crags are too steep to climb."
   no_deadwood     | "There's no dry wood here. Look for deadwood in the forests."
   pack_full       | "Your pack can't hold another bundle."
+  no_fuel         | "You have no fuel. Gather a bundle of deadwood (g) in the forests."
 }
 
 // `gathered` lists the places whose deadwood she has taken.
@@ -31,14 +35,26 @@ pub type Expedition {
   pub readonly land: Land,
   relief: Relief,
   weather: Weather,
+  slips: Rng,
   pub readonly place: Place,
   pub readonly time: Minute = calendar.dawn,
   pub readonly fuel: Int = starting_fuel,
+  pub readonly readings: List<Reading> = [],
   gathered: List<Place> = [],
   seen: [Bool; square_count] = [false; square_count],
 }
-  // Her fuel is what she set out with and gathered, and no deadwood is gathered twice.
-  claim 0 <= @fuel <= pack_size and @fuel == starting_fuel + @gathered.size
+  // Every reading follows from the true height of its place and the pressure of its hour.
+  claim every entry in @readings {
+    is_true_reading(
+      entry.temperature,
+      @relief.heights[entry.place.index()],
+      @weather.pressures[entry.time / 60],
+    )
+  }
+
+  // Each reading cost one bundle that she set out with or gathered, and no deadwood is gathered
+  // twice.
+  claim 0 <= @fuel <= pack_size and @fuel + @readings.size == starting_fuel + @gathered.size
   claim every place in @gathered {
     @land.deadwood.has(place) and @gathered.count(other => other == place) == 1
   }
@@ -51,12 +67,17 @@ pub type Expedition {
       and @time >= old @time
   }
 
+  // Readings are only ever added.
+  claim every method {
+    @readings.size >= old @readings.size and @readings[..old @readings.size] == old @readings
+  }
+
 pub fn Expedition.new(seed: Int) -> Expedition {
   var rng = random.new(seed)
   land = landscape.generate(edit rng)
   relief = Relief(land, edit rng)
   weather = Weather(edit rng)
-  var expedition = Expedition { land, relief, weather, place: land.station }
+  var expedition = Expedition { land, relief, weather, slips: rng, place: land.station }
   expedition.look_around()
   expedition
 }
@@ -95,6 +116,29 @@ pub fn Expedition.gather(edit self) {
   @gathered.push(@place)
   @fuel += 1
   @time += gathering_minutes
+}
+
+pub fn Expedition.boil(edit self) -> Reading {
+  claim fails == (old @fuel == 0 or old @time >= deadline)
+  claim if fails {
+    identical(self, old self)
+  } else {
+    @fuel == old @fuel - 1
+      and @readings == old @readings + [result]
+      and result.place == old @place
+      and result.time == old @time
+  }
+
+  @need_time()
+  if @fuel == 0 { fail Refusal.no_fuel }
+  slip = @slips.between(-max_slip, max_slip)
+  temperature =
+    thermometer.measure(@relief.height(@place), @weather.pressures[hour_of(@time)], slip)
+  entry = Reading { place: @place, time: @time, temperature, sky: @sky() }
+  @readings.push(entry)
+  @fuel -= 1
+  @time += boiling_minutes
+  entry
 }
 
 // Waits for an hour by day, and sleeps until dawn by night.

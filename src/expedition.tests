@@ -48,3 +48,31 @@ test "the survey ends at dawn after the fifth day" {
   expect trip.rest() fails :too_late
   expect trip.walk(:east) fails :too_late
 }
+
+test "a boiling burns one bundle and adds one reading, until the fuel runs out" {
+  var trip = Expedition(1)
+  for count in 1..=4 {
+    entry = trip.boil()
+    expect trip.fuel == 4 - count and trip.readings.size == count and trip.readings.last() == entry
+    expect entry.place == trip.land.station and entry.time == 6 * 60 + 30 * (count - 1)
+  }
+
+  expect trip.boil() fails :no_fuel
+}
+
+test "falling pressure makes the same camp read higher" {
+  var trip = Expedition(1)
+  trip.weather.pressures[6] = 10_130
+  trip.weather.pressures[7] = 10_030
+  calm = trip.boil()
+  trip.rest()
+  stormy = trip.boil()
+  height = trip.relief.height(trip.place)
+  expect (calm.raw_height() - height).abs() <= 6 and (stormy.raw_height() - height - 90).abs() <= 6
+}
+
+test "she can boil in the dark, up to the last minute" {
+  var trip = Expedition { ..Expedition(1), time: deadline - 1 }
+  _ = trip.boil()
+  expect trip.boil() fails :too_late
+}
