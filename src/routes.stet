@@ -1,0 +1,44 @@
+// The quickest ways over the ground that she has seen.
+import graph
+import ./expedition { Expedition }
+import ./grid { Direction, Place, places, square_count }
+
+// `minutes` leaves out any night on the way.
+pub data Route { steps: List<Direction>, minutes: Int }
+
+pub type Routes { paths: graph.ShortestPaths }
+
+// The routes from where she stands.
+pub fn Routes.new(trip: Expedition) -> Routes {
+  var search = graph.Search.new(square_count)
+  search.start([graph.Step { to: trip.place.index(), cost: 0 }])
+  while search.next() is some((index, _)) {
+    for direction in Direction.all {
+      next = places[index].toward(direction) else continue
+      if trip.has_seen(next) and trip.land.ground(next).minutes is some(minutes) {
+        _ = search.relax(graph.Step {
+          to: next.index(),
+          cost: u32(minutes),
+          edge: u32(Int(direction)),
+        })
+      }
+    }
+  }
+
+  Routes { paths: search.paths }
+}
+
+pub fn Routes.to(self, goal: Place) -> Route? {
+  path = try @paths.path(goal.index())
+  Route { steps: path.edges.map(edge => Direction.all[edge]), minutes: path.cost }
+}
+
+pub fn Routes.nearest(self, goals: [Place]) -> Place? {
+  costs = goals.filter_map(goal => @paths.cost(goal.index()).map(cost => (goal, cost)))
+  costs.min_by(((_, cost)) => cost).map(((goal, _)) => goal)
+}
+
+// If night falls on the way, this fails and leaves her where she got to.
+pub fn follow(edit trip: Expedition, route: Route) {
+  for direction in route.steps { trip.walk(direction) }
+}
