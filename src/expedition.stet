@@ -1,14 +1,17 @@
 // One survey, and all that the surveyor can do in it. The true heights and pressures are private
 // to this module.
+import arrays
 import random { Rng }
 import ./calendar { Minute, deadline, hour_of }
 import ./grid { Direction, Place, square_count }
-import ./land { Land }
+import ./land { Land, Pass }
 import ./landscape
+import ./notebook { Benchmark, Notebook }
 import ./reading { Reading }
 import ./relief { Relief }
 import ./sight
 import ./thermometer { is_true_reading, max_slip }
+import ./verdict { Verdict }
 import ./weather { Sky, Weather }
 
 pub const starting_fuel = 4
@@ -28,6 +31,7 @@ pub table Refusal | message: Str {
   no_deadwood     | "There's no dry wood here. Look for deadwood in the forests."
   pack_full       | "Your pack can't hold another bundle."
   no_fuel         | "You have no fuel. Gather a bundle of deadwood (g) in the forests."
+  already_staked  | "Your report has been sent."
 }
 
 // `gathered` lists the places whose deadwood she has taken.
@@ -42,6 +46,7 @@ pub type Expedition {
   pub readonly readings: List<Reading> = [],
   gathered: List<Place> = [],
   seen: [Bool; square_count] = [false; square_count],
+  pub readonly staked: Pass? = none,
 }
   // Every reading follows from the true height of its place and the pressure of its hour.
   claim every entry in @readings {
@@ -70,6 +75,11 @@ pub type Expedition {
   // Readings are only ever added.
   claim every method {
     @readings.size >= old @readings.size and @readings[..old @readings.size] == old @readings
+  }
+
+  // Staking is final.
+  claim every pub method {
+    if old @staked is not none { identical(self, old self) }
   }
 
 pub fn Expedition.new(seed: Int) -> Expedition {
@@ -119,7 +129,7 @@ pub fn Expedition.gather(edit self) {
 }
 
 pub fn Expedition.boil(edit self) -> Reading {
-  claim fails == (old @fuel == 0 or old @time >= deadline)
+  claim fails == (old @fuel == 0 or old @time >= deadline or old @staked is not none)
   claim if fails {
     identical(self, old self)
   } else {
@@ -150,7 +160,35 @@ pub fn Expedition.rest(edit self) {
   @look_around()
 }
 
+// She may name any pass at any time, even one that she never found.
+pub fn Expedition.stake(edit self, pass: Pass) {
+  claim if old @staked is none { succeeds and @staked == pass }
+
+  if @staked is not none { fail Refusal.already_staked }
+  @staked = pass
+}
+
+// The true heights of the passes, and the true weather, are kept from her until she has staked.
+pub fn Expedition.verdict(self) -> Verdict? {
+  claim (result is none) == (@staked is none)
+  claim if result is some(found) {
+    found.staked == @staked
+      and every at, place in @land.passes { found.heights[at] == @relief.heights[place.index()] }
+  }
+
+  staked = try @staked
+  Verdict(staked, arrays.map(@land.passes, place => @relief.height(place)), @weather)
+}
+
+// The Station was levelled from the coast before she came.
+pub fn Expedition.notebook(self) -> Notebook {
+  claim result.readings == @readings
+
+  Notebook(@readings, Benchmark { place: @land.station, height: @relief.height(@land.station) })
+}
+
 fn Expedition.need_time(self) {
+  if @staked is not none { fail Refusal.already_staked }
   if @is_over() { fail Refusal.too_late }
 }
 

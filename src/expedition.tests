@@ -76,3 +76,28 @@ test "she can boil in the dark, up to the last minute" {
   _ = trip.boil()
   expect trip.boil() fails :too_late
 }
+
+test "just one pass wins, and the others are told their extra climb" (seed: Int) {
+  start = Expedition(seed)
+  heights = start.land.passes.map(place => start.relief.height(place))
+  var wins = 0
+  for pass in Pass.all {
+    var trip = copy start
+    trip.stake(pass)
+    verdict = trip.verdict() else panic("she has staked")
+    expect heights[Int(pass)] - verdict.extra_climb == heights.min()
+    if verdict.is_right() { wins += 1 }
+  }
+
+  expect wins == 1
+}
+
+test "there's no verdict before she stakes, and nothing to do after" {
+  var trip = Expedition(1)
+  expect trip.verdict() is none
+  trip.stake(:ibex)
+  expect trip.stake(:wind) fails :already_staked
+  expect trip.boil() fails :already_staked
+  expect trip.walk(:east) fails :already_staked
+  expect trip.verdict()?.staked == :ibex
+}
