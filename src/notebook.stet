@@ -11,7 +11,7 @@ import ./reading { Reading }
 
 // How weather and thermometers behave in general, as standard deviations in metres, and the hours
 // that a swing takes to fade.
-const swings = [(78.0, 14.5), (7.0, 4.0)]
+const swings = [(115.0, 24.0), (3.0, 6.0)]
 const thermometer_noise = 2.8
 
 // The place whose height she knew before she set out.

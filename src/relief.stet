@@ -15,7 +15,7 @@ const crag_height = 3200
 // The passes are far enough apart for the thermometer to tell, and close enough for the weather to
 // shuffle them.
 const min_gap = 15
-const max_gap = 35
+const max_gap = 28
 
 pub fn Relief.new(land: Land, edit rng: Rng) -> Relief {
   var heights: [Height; square_count] = arrays.filled_by(index => {

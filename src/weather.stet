@@ -20,7 +20,7 @@ pub data Weather { pressures: [Pressure; hour_count], skies: [Sky; hour_count] }
 data Wave { size: F64, period: F64, phase: F64 }
 
 // Long swells carry the highs and lows, and short ones keep a trend from being a safe bet.
-const swells = [(85.0, 130.0), (75.0, 80.0), (45.0, 50.0), (14.0, 29.0), (3.0, 15.0)]
+const swells = [(110.0, 240.0), (120.0, 150.0), (75.0, 95.0), (14.0, 55.0), (2.0, 20.0)]
 
 fn Wave.new(edit rng: Rng, size: F64, period: F64) -> Wave {
   Wave {
@@ -33,10 +33,10 @@ fn Wave.new(edit rng: Rng, size: F64, period: F64) -> Wave {
 fn Wave.at(self, hour: Int) -> F64 { @size * (tau * F64(hour) / @period + @phase).sin() }
 
 table sky_for(fairness: Int) -> Sky {
-  90..      => :clear
-  10..90    => :fair
-  -60..10   => :overcast
-  -130..-60 => :rain
+  120..     => :clear
+  20..120   => :fair
+  -70..20   => :overcast
+  -160..-70 => :rain
   else      => :storm
 }
 
@@ -46,7 +46,7 @@ pub fn Weather.new(edit rng: Rng) -> Weather {
     arrays.filled_by(hour => { standard_pressure + whole(waves.sum(wave => wave.at(hour))) })
 
   // Damp air clouds the sky too, so the sky hints at the pressure and doesn't measure it.
-  damp = Wave(edit rng, 60.0, 37.0)
+  damp = Wave(edit rng, 90.0, 37.0)
   skies: [Sky; hour_count] = arrays.filled_by(hour => {
     sky_for(pressures[hour] - standard_pressure - whole(damp.at(hour)))
   })
