@@ -29,13 +29,17 @@ data Term { sign: F64, hour: Hour, reading: Size? }
 // Together, the links and spreads are the Cholesky factor of the ties' covariance.
 data Tie { terms: List<Term>, links: List<F64>, spread: F64, surprise: F64 }
 
-pub type Notebook { pub readonly readings: List<Reading>, ties: List<Tie> = [] }
+pub type Notebook {
+  pub readonly readings: List<Reading>,
+  pub readonly benchmark: Benchmark,
+  ties: List<Tie> = [],
+}
 
 pub fn Notebook.new(readings: [Reading], benchmark: Benchmark) -> Notebook {
   // Correcting leaves the originals as they were.
   claim result.readings == readings
 
-  var notebook = Notebook { readings }
+  var notebook = Notebook { readings, benchmark }
   for now, entry in readings {
     if entry.place == benchmark.place {
       notebook.add_tie([notebook.term(1.0, now)], entry.raw_height() - benchmark.height)

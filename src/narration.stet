@@ -1,0 +1,89 @@
+// The names of places, and the words that tell the player what has just happened.
+import ./calendar
+import ./expedition { Expedition }
+import ./grid { Place }
+import ./reading { Reading }
+import ./thermometer { stated_error }
+
+// The places where she has boiled, apart from the Station and the passes, oldest first.
+pub fn camps(trip: Expedition) -> List<Place> {
+  var found = List<Place>()
+  for entry in trip.readings {
+    if entry.place != trip.land.station and trip.land.pass_at(entry.place) is none {
+      found.push_unique(entry.place)
+    }
+  }
+
+  found
+}
+
+// A range has too little fuel for the letters to run out.
+pub fn camp_letter(number: Size) -> Char { Char(u8('A') + u8(number)) }
+
+pub fn place_name(trip: Expedition, place: Place) -> Text {
+  if place == trip.land.station { return "Station" }
+  if trip.land.pass_at(place) is some(pass) { return pass.title }
+  if camps(trip).find(place) is some(number) { return "Camp {camp_letter(number)}" }
+  trip.land.ground(place).title
+}
+
+pub fn degrees(temperature: Int) -> Text { "{temperature / 100}.{(temperature % 100).zero_pad(2)}" }
+
+pub fn duration(minutes: Int) -> Text {
+  if minutes < 60 { return "{minutes} min" }
+  if minutes % 60 == 0 { "{minutes / 60} h" } else { "{minutes / 60} h {minutes % 60} min" }
+}
+
+// What's worth saying about where she stands, if anything.
+pub fn surroundings(trip: Expedition) -> Text {
+  if trip.is_over() { return expedition.Refusal.too_late.message }
+
+  var notes = List<Text>()
+  if trip.readings.last_where(entry => entry.place == trip.place) is some(entry) {
+    notes.push(
+      "{place_name(trip, trip.place)}: you last boiled here {duration(trip.time - entry.time)} ago."
+    )
+  } else if trip.land.pass_at(trip.place) is some(pass) {
+    notes.push("You stand on {pass.title}. No eye could say how high it is, but a kettle can (b).")
+  } else if trip.place == trip.land.station {
+    notes.push("The Station's height is known, so boiling here (b) measures the weather alone.")
+  }
+
+  if trip.has_deadwood(trip.place) { notes.push("There's a bundle of deadwood here (g).") }
+  if calendar.is_dark(trip.time) {
+    notes.push(
+      "Night has fallen. Sleep until dawn (r). The weather will drift while you do, unless you boil before and after to measure it."
+    )
+  }
+
+  notes.join(" ")
+}
+
+// Describes the latest reading, which is `entry`.
+pub fn boiling(trip: Expedition, entry: Reading) -> Text {
+  "The water boils at {degrees(entry.temperature)} °C ±{degrees(stated_error)}, which reads as {entry.raw_height()} m. {lesson(trip, entry)}"
+}
+
+fn lesson(trip: Expedition, entry: Reading) -> Text {
+  if entry.place == trip.land.station {
+    known = trip.notebook().benchmark.height
+    return "The Station stands at {known} m, so in this weather the kettle reads {shift(entry.raw_height() - known, "too high", "too low", "true")}."
+  }
+
+  earlier =
+    trip.readings.last_where(other => other.place == entry.place and other.time < entry.time)
+  if earlier is some(before) {
+    change =
+      shift(entry.raw_height() - before.raw_height(), "higher than", "lower than", "the same as")
+    return "That's {change} {duration(entry.time - before.time)} ago. The ground hasn't moved, so the notebook (n) has a new measure of the drift."
+  }
+
+  "Some of that may be weather. Boil at {place_name(trip, entry.place)} again later to see how it has drifted."
+}
+
+fn shift(metres: Int, up: Str, down: Str, level: Str) -> Text {
+  if metres == 0 { level } else { "{metres.abs()} m {if metres > 0 { up } else { down }}" }
+}
+
+expect degrees(9205) == "92.05" and degrees(2) == "0.02"
+expect duration(45) == "45 min" and duration(120) == "2 h" and duration(135) == "2 h 15 min"

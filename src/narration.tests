@@ -1,0 +1,29 @@
+test "camps are lettered in the order that she made them" {
+  var trip = Expedition(1)
+  _ = trip.boil()
+  for direction in [grid.Direction.east, :east, :west] {
+    trip.walk(direction)
+    _ = trip.boil()
+  }
+
+  names = trip.readings.map(entry => place_name(trip, entry.place))
+  expect names == ["Station", "Camp A", "Camp B", "Camp A"]
+  expect place_name(trip, trip.land.place_of(:wind)) == "Wind Gap"
+}
+
+test "a boiling says what it has taught her" {
+  var trip = Expedition(1)
+  at_station = trip.boil()
+  expect boiling(trip, at_station)
+    .starts_with("The water boils at 96.22 °C ±0.02, which reads as 1134 m.")
+  expect boiling(trip, at_station)
+    .ends_with("1208 m, so in this weather the kettle reads 74 m too low.")
+  trip.walk(:east)
+  first = trip.boil()
+  expect boiling(trip, first).contains("Boil at Camp A again")
+  for _ in 0..5 { trip.rest() }
+  expect surroundings(trip) == "Camp A: you last boiled here 5 h 30 min ago."
+  second = trip.boil()
+  expect first.raw_height() == 996 and second.raw_height() == 972
+  expect boiling(trip, second).contains("That's 24 m lower than 5 h 30 min ago.")
+}
