@@ -36,6 +36,7 @@ pub table Refusal | message: Str {
 
 // `gathered` lists the places whose deadwood she has taken.
 pub type Expedition {
+  pub readonly seed: Int,
   pub readonly land: Land,
   relief: Relief,
   weather: Weather,
@@ -87,7 +88,7 @@ pub fn Expedition.new(seed: Int) -> Expedition {
   land = landscape.generate(edit rng)
   relief = Relief(land, edit rng)
   weather = Weather(edit rng)
-  var expedition = Expedition { land, relief, weather, slips: rng, place: land.station }
+  var expedition = Expedition { seed, land, relief, weather, slips: rng, place: land.station }
   expedition.look_around()
   expedition
 }

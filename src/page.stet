@@ -1,0 +1,39 @@
+// The sheet of 80 by 24 cells that every page is drawn on, and the parts that pages share.
+import extra/tui { Frame, Run, Style }
+import ./notebook { Estimate }
+
+pub const columns = 80
+pub const rows = 24
+
+pub const plain = Style {}
+pub const faint = Style { dim: true }
+pub const strong = Style { bold: true }
+pub const accent = Style { color: :yellow, bold: true }
+
+pub fn new(title: Str, corner: Str) -> Frame {
+  var frame = Frame.new((columns, rows))
+  frame.put(0, 0, " {title}".pad_end(columns), Style { reverse: true, bold: true })
+  frame.put(columns - 1 - corner.char_count(), 0, corner, Style { reverse: true })
+  frame
+}
+
+// Returns the row below the paragraph.
+pub fn paragraph(edit frame: Frame, top: Int, text: Str, style: Style = plain) -> Int {
+  lines = tui.wrap([Run { text, style }], columns - 2)
+  for at, line in lines { frame.put_row(1, top + at, line) }
+  top + lines.size
+}
+
+// Lists each key, and what it does, on the last row.
+pub fn key_help(edit frame: Frame, keys: [(Str, Str)]) {
+  frame.put(1, rows - 1, "", plain)
+  for (key, action) in keys {
+    frame.append(key, accent)
+    frame.append(" {action}  ", faint)
+  }
+}
+
+// The figures line up in a column that's 9 cells wide.
+pub fn estimate_text(estimate: Estimate) -> Text {
+  "{estimate.metres}".pad_start(4) + " ±" + "{estimate.doubt}".pad_end(3)
+}
