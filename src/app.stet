@@ -4,8 +4,12 @@ import ./expedition { Expedition }
 import ./grid { Direction }
 import ./narration { surroundings }
 
+// A page with a list holds the position that's selected.
+pub type Page = field | notebook(Size)
+
 pub type App {
   pub readonly trip: Expedition,
+  pub readonly page: Page = :field,
   pub readonly message: Text,
   pub readonly has_quit: Bool = false,
 }
@@ -24,7 +28,20 @@ table direction_of(key: Key) -> Direction? {
 }
 
 pub fn App.press(edit self, key: Key) {
-  @press_in_field(key) catch refusal { @message = refusal.message }
+  match @page {
+    :field => @press_in_field(key) catch refusal { @message = refusal.message }
+    :notebook(_) if key is :escape | :enter | :char('n' | 'q') => @page = :field
+    :notebook(selected) => @page = :notebook(moved(selected, key, @trip.readings.size))
+  }
+}
+
+// The selection in a list of `count`, after this key.
+fn moved(selected: Size, key: Key, count: Size) -> Size {
+  match direction_of(key) {
+    some(:north) if selected > 0 => selected - 1
+    some(:south) if selected + 1 < count => selected + 1
+    else => selected
+  }
 }
 
 fn App.press_in_field(edit self, key: Key) {
@@ -47,6 +64,7 @@ fn App.press_in_field(edit self, key: Key) {
       @trip.rest()
       @message = "You rest for {narration.duration(@trip.time - since)}. {surroundings(@trip)}"
     }
+    :char('n') => @page = :notebook(max(@trip.readings.size - 1, 0))
     :char('q') => @has_quit = true
     else => {}
   }

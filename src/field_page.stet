@@ -11,7 +11,7 @@ import ./page { accent, faint, plain, strong }
 const sidebar = map_view.width + 2
 const message_row = grid.rows + 2
 
-const keys = [("b", "boil"), ("g", "gather"), ("r", "rest"), ("q", "quit")]
+const keys = [("b", "boil"), ("g", "gather"), ("r", "rest"), ("n", "notebook"), ("q", "quit")]
 
 pub fn draw(trip: Expedition, message: Str) -> Frame {
   var frame = page.new("Heights from a Kettle", "Range {trip.seed}")

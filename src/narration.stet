@@ -27,6 +27,13 @@ pub fn place_name(trip: Expedition, place: Place) -> Text {
   trip.land.ground(place).title
 }
 
+// The one character that stands for a place where she has boiled.
+pub fn place_mark(trip: Expedition, place: Place) -> Text {
+  if place == trip.land.station { return "S" }
+  if trip.land.pass_at(place) is some(pass) { return "{Int(pass) + 1}" }
+  "{camp_letter(camps(trip).find(place) else panic("she boiled there"))}"
+}
+
 pub fn degrees(temperature: Int) -> Text { "{temperature / 100}.{(temperature % 100).zero_pad(2)}" }
 
 pub fn duration(minutes: Int) -> Text {

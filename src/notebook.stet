@@ -22,7 +22,7 @@ pub data Estimate { metres: Int, doubt: Int }
 
 // One part of a sum of drifts. If it's the drift in a reading, it includes the thermometer's error
 // at that boiling, and `reading` says which.
-data Term { sign: F64, hour: Hour, reading: Size? }
+data Term { sign: F64, hour: Hour, reading: Size? = none }
 
 // Ties overlap, so each is split into its `links` to the earlier ones and a new part, whose
 // standard deviation is `spread`. `surprise` is what that part was measured to be, in spreads.
@@ -54,8 +54,10 @@ pub fn Notebook.new(readings: [Reading], benchmark: Benchmark) -> Notebook {
 
 pub fn Notebook.tie_count(self) -> Size { @ties.size }
 
-pub fn Notebook.drift(self, hour: Hour) -> Estimate {
-  @estimate([Term { sign: 1.0, hour, reading: none }])
+pub fn Notebook.drift(self, hour: Hour) -> Estimate { @estimate([Term { sign: 1.0, hour }]) }
+
+pub fn Notebook.drift_between(self, from: Hour, to: Hour) -> Estimate {
+  @estimate([Term { sign: -1.0, hour: from }, Term { sign: 1.0, hour: to }])
 }
 
 // Returns none if she hasn't boiled there.

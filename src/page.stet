@@ -8,6 +8,7 @@ pub const rows = 24
 pub const plain = Style {}
 pub const faint = Style { dim: true }
 pub const strong = Style { bold: true }
+pub const selection = Style { reverse: true }
 pub const accent = Style { color: :yellow, bold: true }
 
 pub fn new(title: Str, corner: Str) -> Frame {
@@ -37,3 +38,16 @@ pub fn key_help(edit frame: Frame, keys: [(Str, Str)]) {
 pub fn estimate_text(estimate: Estimate) -> Text {
   "{estimate.metres}".pad_start(4) + " ±" + "{estimate.doubt}".pad_end(3)
 }
+
+pub fn signed(number: Int) -> Text {
+  if number > 0 { "+{number}" } else { "{number}" }
+}
+
+// The positions in a list of `count` that fit in `room` rows, as a first and an end, with the
+// selected one near the middle.
+pub fn window(selected: Size, count: Size, room: Size) -> (Size, Size) {
+  first = max(min(selected - room / 2, count - room), 0)
+  (first, min(first + room, count))
+}
+
+expect window(0, 3, 8) == (0, 3) and window(10, 20, 8) == (6, 14) and window(19, 20, 8) == (12, 20)

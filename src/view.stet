@@ -3,6 +3,7 @@ import extra/term_ui as ui
 import extra/tui { Frame }
 import ./app { App }
 import ./field_page
+import ./notebook_page
 import ./page
 
 pub fn show(edit app: App) {
@@ -24,4 +25,9 @@ pub fn show(edit app: App) {
   })
 }
 
-fn current_page(app: App) -> Frame { field_page.draw(app.trip, app.message) }
+fn current_page(app: App) -> Frame {
+  match app.page {
+    :field => field_page.draw(app.trip, app.message)
+    :notebook(selected) => notebook_page.draw(app.trip, selected)
+  }
+}

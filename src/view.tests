@@ -38,3 +38,12 @@ test "a small terminal asks for more room" {
   var app = App(1)
   expect render(edit app, "", each((79, 24), (80, 23), (20, 2))).contains("to 80 by 24.")
 }
+
+test "the notebook keeps each original beside its correction" {
+  expect screen_after("n").contains("The pages are blank.")
+  first = "Day 1 06:00  Station     Clear     96.22 °C    1134 m     -74  1208 ±0"
+  expect screen_after("bn").contains(first)
+  later = screen_after("blbrrrrrbn")
+  expect later.contains(first) and later.contains("3 readings, with 2 measures of the drift.")
+  expect screen_after("bnn") == screen_after("b")
+}
