@@ -3,9 +3,11 @@ import extra/tui { Key }
 import ./expedition { Expedition }
 import ./grid { Direction }
 import ./narration { surroundings }
+import ./routes
+import ./travel
 
 // A page with a list holds the position that's selected.
-pub type Page = field | notebook(Size)
+pub type Page = field | notebook(Size) | travel(Size)
 
 pub type App {
   pub readonly trip: Expedition,
@@ -32,6 +34,33 @@ pub fn App.press(edit self, key: Key) {
     :field => @press_in_field(key) catch refusal { @message = refusal.message }
     :notebook(_) if key is :escape | :enter | :char('n' | 'q') => @page = :field
     :notebook(selected) => @page = :notebook(moved(selected, key, @trip.readings.size))
+    :travel(selected) => @press_in_travel(key, selected)
+  }
+}
+
+fn App.press_in_travel(edit self, key: Key, selected: Size) {
+  goals = travel.destinations(@trip)
+  match key {
+    :escape | :char('t' | 'q') => @page = :field
+    :enter => {
+      @page = :field
+      routes.follow(edit @trip, goals[selected].route) catch _ {
+        @message = "You stop short. {surroundings(@trip)}"
+        return
+      }
+
+      @message = surroundings(@trip)
+    }
+    else => @page = :travel(moved(selected, key, goals.size))
+  }
+}
+
+fn App.open_travel(edit self) {
+  @trip.need_daylight()
+  if travel.destinations(@trip).is_empty() {
+    @message = "You know the way to nowhere else yet. Walk with the arrow keys."
+  } else {
+    @page = :travel(0)
   }
 }
 
@@ -64,6 +93,7 @@ fn App.press_in_field(edit self, key: Key) {
       @trip.rest()
       @message = "You rest for {narration.duration(@trip.time - since)}. {surroundings(@trip)}"
     }
+    :char('t') => @open_travel()
     :char('n') => @page = :notebook(max(@trip.readings.size - 1, 0))
     :char('q') => @has_quit = true
     else => {}

@@ -193,7 +193,7 @@ fn Expedition.need_time(self) {
   if @is_over() { fail Refusal.too_late }
 }
 
-fn Expedition.need_daylight(self) {
+pub fn Expedition.need_daylight(self) {
   @need_time()
   if calendar.is_dark(@time) { fail Refusal.too_dark }
 }

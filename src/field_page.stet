@@ -8,10 +8,17 @@ import ./map_view
 import ./narration
 import ./page { accent, faint, plain, strong }
 
-const sidebar = map_view.width + 2
-const message_row = grid.rows + 2
+pub const sidebar = map_view.width + 2
+pub const message_row = grid.rows + 2
 
-const keys = [("b", "boil"), ("g", "gather"), ("r", "rest"), ("n", "notebook"), ("q", "quit")]
+const keys = [
+  ("b", "boil"),
+  ("g", "gather"),
+  ("r", "rest"),
+  ("t", "travel"),
+  ("n", "notebook"),
+  ("q", "quit"),
+]
 
 pub fn draw(trip: Expedition, message: Str) -> Frame {
   var frame = page.new("Heights from a Kettle", "Range {trip.seed}")

@@ -21,6 +21,8 @@ const snow: Rgb = (206, 214, 226)
 
 const unexplored = Style { color: :rgb(62, 60, 58), background: :rgb(24, 24, 26) }
 
+const route_style = Style { color: :rgb(255, 255, 255), background: :rgb(150, 70, 60) }
+
 pub const surveyor_style = Style {
   color: :rgb(255, 255, 255),
   background: :rgb(200, 44, 36),
@@ -41,7 +43,8 @@ pub const deadwood_style = Style {
   bold: true,
 }
 
-pub fn draw(trip: Expedition) -> Frame {
+// `steps` is a route to mark, from where she stands.
+pub fn draw(trip: Expedition, steps: [Direction] = []) -> Frame {
   var frame = Frame.new((width, grid.rows))
   light = if calendar.is_dark(trip.time) { 50 } else { daylight(trip.sky()) }
   for place in places {
@@ -55,6 +58,7 @@ pub fn draw(trip: Expedition) -> Frame {
   }
 
   draw_landmarks(edit frame, trip)
+  draw_route(edit frame, trip.place, steps)
   put(edit frame, trip.place, "@", surveyor_style)
   frame
 }
@@ -74,6 +78,14 @@ fn draw_landmarks(edit frame: Frame, trip: Expedition) {
   put(edit frame, trip.land.station, "⌂S", camp_style)
   for number, place in trip.land.passes {
     if trip.has_seen(place) { put(edit frame, place, "×{number + 1}", pass_style) }
+  }
+}
+
+fn draw_route(edit frame: Frame, start: Place, steps: [Direction]) {
+  var place = start
+  for direction in steps {
+    place = place.toward(direction) else panic("a route stays on the map")
+    put(edit frame, place, "•", route_style)
   }
 }
 

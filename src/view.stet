@@ -5,6 +5,7 @@ import ./app { App }
 import ./field_page
 import ./notebook_page
 import ./page
+import ./travel_page
 
 pub fn show(edit app: App) {
   ui.on_event(event => {
@@ -28,6 +29,7 @@ pub fn show(edit app: App) {
 fn current_page(app: App) -> Frame {
   match app.page {
     :field => field_page.draw(app.trip, app.message)
+    :travel(selected) => travel_page.draw(app.trip, selected)
     :notebook(selected) => notebook_page.draw(app.trip, selected)
   }
 }

@@ -47,3 +47,17 @@ test "the notebook keeps each original beside its correction" {
   expect later.contains(first) and later.contains("3 readings, with 2 measures of the drift.")
   expect screen_after("bnn") == screen_after("b")
 }
+
+test "travel walks back to a camp, as the arrows would" {
+  expect screen_after("lblltjj").contains("You would arrive at 07:20.")
+  expect screen_after("lblltjj\r") == screen_after("lbllhh")
+  expect screen_after("lblltjjt") == screen_after("lbll")
+}
+
+test "nightfall stops a journey, and she can't start one in the dark" {
+  late = "r".repeat(13) + "lllltj"
+  expect screen_after(late).contains("Night will stop you")
+  stopped = screen_after(late + "\r")
+  expect stopped.contains("You stop short. Night has fallen.") and stopped.contains("20:00")
+  expect screen_after(late + "\rt").contains("It's too dark")
+}
