@@ -2,12 +2,14 @@
 import extra/tui { Key }
 import ./expedition { Expedition }
 import ./grid { Direction }
+import ./land { Pass }
 import ./narration { surroundings }
 import ./routes
+import ./standings
 import ./travel
 
-// A page with a list holds the position that's selected.
-pub type Page = field | notebook(Size) | travel(Size)
+// A page with a list holds what's selected. Once she has staked, `field` shows the verdict.
+pub type Page = field | notebook(Size) | travel(Size) | stake(Pass)
 
 pub type App {
   pub readonly trip: Expedition,
@@ -31,12 +33,37 @@ table direction_of(key: Key) -> Direction? {
 
 pub fn App.press(edit self, key: Key) {
   match @page {
+    :field if @trip.staked is not none => @press_in_verdict(key)
     :field => @press_in_field(key) catch refusal { @message = refusal.message }
     :notebook(_) if key is :escape | :enter | :char('n' | 'q') => @page = :field
     :notebook(selected) => @page = :notebook(moved(selected, key, @trip.readings.size))
     :travel(selected) => @press_in_travel(key, selected)
+    :stake(choice) => @press_in_stake(key, choice)
   }
 }
+
+fn App.press_in_stake(edit self, key: Key, choice: Pass) {
+  match key {
+    :escape | :char('s' | 'q') => @page = :field
+    :enter => {
+      @page = :field
+      @trip.stake(choice) catch refusal { @message = refusal.message }
+    }
+    :char(digit) if digit is '1'..='5' => @page = :stake(Pass.all[Int(digit) - Int('1')])
+    else => @page = :stake(Pass.all[moved(Int(choice), key, Pass.all.size)])
+  }
+}
+
+fn App.press_in_verdict(edit self, key: Key) {
+  match key {
+    :char('n') => @open_notebook()
+    :char('a') => self = App(@trip.seed +% 1)
+    :char('q') => @has_quit = true
+    else => {}
+  }
+}
+
+fn App.open_notebook(edit self) { @page = :notebook(max(@trip.readings.size - 1, 0)) }
 
 fn App.press_in_travel(edit self, key: Key, selected: Size) {
   goals = travel.destinations(@trip)
@@ -94,7 +121,8 @@ fn App.press_in_field(edit self, key: Key) {
       @message = "You rest for {narration.duration(@trip.time - since)}. {surroundings(@trip)}"
     }
     :char('t') => @open_travel()
-    :char('n') => @page = :notebook(max(@trip.readings.size - 1, 0))
+    :char('n') => @open_notebook()
+    :char('s') => @page = :stake(standings.favorite(@trip) else :raven)
     :char('q') => @has_quit = true
     else => {}
   }

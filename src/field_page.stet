@@ -17,6 +17,7 @@ const keys = [
   ("r", "rest"),
   ("t", "travel"),
   ("n", "notebook"),
+  ("s", "stake"),
   ("q", "quit"),
 ]
 

@@ -5,6 +5,7 @@ import ./expedition { Expedition, pack_size }
 import ./grid { Place, places }
 import ./land { Pass }
 import ./routes { Routes }
+import ./standings
 
 // Boils once on each pass, and never goes back.
 pub fn hasty_survey(seed: Int) -> Expedition {
@@ -47,13 +48,7 @@ fn closest_rival(trip: Expedition, best: Place) -> Place {
 
 // The pass that the notebook puts lowest.
 pub fn favorite(trip: Expedition) -> Pass {
-  notebook = trip.notebook()
-  measured = Pass.all.filter_map(pass => {
-    notebook.height(trip.land.place_of(pass)).map(height => (pass, height.metres))
-  })
-
-  (pass, _) = measured.min_by(((_, metres)) => metres) else panic("she boiled on no pass")
-  pass
+  standings.favorite(trip) else panic("she boiled on no pass")
 }
 
 fn nearer_end_first(trip: Expedition) -> List<Pass> {

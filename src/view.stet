@@ -5,7 +5,9 @@ import ./app { App }
 import ./field_page
 import ./notebook_page
 import ./page
+import ./stake_page
 import ./travel_page
+import ./verdict_page
 
 pub fn show(edit app: App) {
   ui.on_event(event => {
@@ -28,6 +30,8 @@ pub fn show(edit app: App) {
 
 fn current_page(app: App) -> Frame {
   match app.page {
+    :field if app.trip.verdict() is some(verdict) => verdict_page.draw(app.trip, verdict)
+    :stake(choice) => stake_page.draw(app.trip, choice)
     :field => field_page.draw(app.trip, app.message)
     :travel(selected) => travel_page.draw(app.trip, selected)
     :notebook(selected) => notebook_page.draw(app.trip, selected)

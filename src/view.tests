@@ -61,3 +61,12 @@ test "nightfall stops a journey, and she can't start one in the dark" {
   expect stopped.contains("You stop short. Night has fallen.") and stopped.contains("20:00")
   expect screen_after(late + "\rt").contains("It's too dark")
 }
+
+test "staking ends the survey and shows the truth, but only at Enter" {
+  expect screen_after("s3").contains("You haven't boiled on Ibex Pass")
+  expect screen_after("sjj") == screen_after("s3") and screen_after("s3s") == screen_after("")
+  verdict = screen_after("s3\r")
+  expect verdict.contains("True height") and verdict.count("your choice") == 1
+  expect screen_after("s3\rblgrs1\rnn") == verdict
+  expect screen_after("s3\ra").contains("Range 2") and screen_after("s3\ra").contains("4/5")
+}

@@ -1,0 +1,27 @@
+// How the passes compare, by the notebook.
+import ./expedition { Expedition }
+import ./land { Pass }
+import ./notebook { Estimate }
+
+// Returns none until she has boiled on a pass. Of equals, it's the one to the west.
+pub fn favorite(trip: Expedition) -> Pass? {
+  notebook = trip.notebook()
+  measured = Pass.all.filter_map(pass => {
+    notebook.height(trip.land.place_of(pass)).map(height => (pass, height.metres))
+  })
+
+  measured.min_by(((_, metres)) => metres).map(((pass, _)) => pass)
+}
+
+// How far `pass` is above `base`, if she has boiled on both.
+pub fn rise(trip: Expedition, base: Pass, pass: Pass) -> Estimate? {
+  trip.notebook().rise(trip.land.place_of(base), trip.land.place_of(pass))
+}
+
+// The other passes that her readings haven't shown to be higher than this one.
+pub fn rivals(trip: Expedition, choice: Pass) -> List<Pass> {
+  Pass.all.filter(pass => {
+    is_higher = rise(trip, choice, pass) is some(lead) and lead.metres > lead.doubt
+    pass != choice and not is_higher
+  })
+}
