@@ -9,11 +9,11 @@ import ./standings
 import ./travel
 
 // A page with a list holds what's selected. Once she has staked, `field` shows the verdict.
-pub type Page = field | notebook(Size) | travel(Size) | stake(Pass)
+pub type Page = field | notebook(Size) | travel(Size) | stake(Pass) | help | quitting
 
 pub type App {
   pub readonly trip: Expedition,
-  pub readonly page: Page = :field,
+  pub readonly page: Page = :help,
   pub readonly message: Text,
   pub readonly has_quit: Bool = false,
 }
@@ -39,6 +39,8 @@ pub fn App.press(edit self, key: Key) {
     :notebook(selected) => @page = :notebook(moved(selected, key, @trip.readings.size))
     :travel(selected) => @press_in_travel(key, selected)
     :stake(choice) => @press_in_stake(key, choice)
+    :quitting if key is :char('y') => @has_quit = true
+    :help | :quitting => @page = :field
   }
 }
 
@@ -57,7 +59,7 @@ fn App.press_in_stake(edit self, key: Key, choice: Pass) {
 fn App.press_in_verdict(edit self, key: Key) {
   match key {
     :char('n') => @open_notebook()
-    :char('a') => self = App(@trip.seed +% 1)
+    :char('a') => self = App { ..App(@trip.seed +% 1), page: :field }
     :char('q') => @has_quit = true
     else => {}
   }
@@ -123,7 +125,8 @@ fn App.press_in_field(edit self, key: Key) {
     :char('t') => @open_travel()
     :char('n') => @open_notebook()
     :char('s') => @page = :stake(standings.favorite(@trip) else :raven)
-    :char('q') => @has_quit = true
+    :char('?') => @page = :help
+    :char('q') => @page = :quitting
     else => {}
   }
 }

@@ -18,17 +18,18 @@ const keys = [
   ("t", "travel"),
   ("n", "notebook"),
   ("s", "stake"),
+  ("?", "help"),
   ("q", "quit"),
 ]
 
-pub fn draw(trip: Expedition, message: Str) -> Frame {
+pub fn draw(trip: Expedition, message: Str, offered: [(Str, Str)] = keys) -> Frame {
   var frame = page.new("Heights from a Kettle", "Range {trip.seed}")
   frame.put_frame(0, 1, map_view.draw(trip))
   draw_conditions(edit frame, trip)
   draw_passes(edit frame, trip)
   draw_legend(edit frame)
   _ = page.paragraph(edit frame, message_row, message)
-  page.key_help(edit frame, keys)
+  page.key_help(edit frame, offered)
   frame
 }
 

@@ -3,6 +3,7 @@ import extra/term_ui as ui
 import extra/tui { Frame }
 import ./app { App }
 import ./field_page
+import ./help_page
 import ./notebook_page
 import ./page
 import ./stake_page
@@ -21,6 +22,7 @@ pub fn show(edit app: App) {
     if frame.columns < page.columns or frame.rows < page.rows {
       frame.put(0, 0, "Enlarge the window", page.plain)
       frame.put(0, 1, "to {page.columns} by {page.rows}.", page.plain)
+      frame.put(0, 2, "Ctrl-C quits.", page.faint)
     } else {
       left = (frame.columns - page.columns) / 2
       frame.put_frame(left, (frame.rows - page.rows) / 2, current_page(app))
@@ -31,6 +33,11 @@ pub fn show(edit app: App) {
 fn current_page(app: App) -> Frame {
   match app.page {
     :field if app.trip.verdict() is some(verdict) => verdict_page.draw(app.trip, verdict)
+    :help => help_page.draw()
+    :quitting => field_page.draw(app.trip, "Abandon the survey? It won't be saved.", [
+      ("y", "quit"),
+      ("n", "carry on"),
+    ])
     :stake(choice) => stake_page.draw(app.trip, choice)
     :field => field_page.draw(app.trip, app.message)
     :travel(selected) => travel_page.draw(app.trip, selected)

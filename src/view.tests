@@ -6,10 +6,11 @@ fn render(edit app: App, keys: Str, size: (Int, Int) = (80, 24)) -> Text {
   session.render((edit provider) => with ui.View = edit provider { show(edit app) }).text()
 }
 
-// Returns the text on the screen after these keys are typed in range 1.
+// Returns the text on the screen after these keys are typed in range 1, once the commission has
+// been read.
 fn screen_after(keys: Str) -> Text {
   var app = App(1)
-  render(edit app, keys)
+  render(edit app, " {keys}")
 }
 
 test "the map starts at the Station, with the passes still to find" {
@@ -69,4 +70,19 @@ test "staking ends the survey and shows the truth, but only at Enter" {
   expect verdict.contains("True height") and verdict.count("your choice") == 1
   expect screen_after("s3\rblgrs1\rnn") == verdict
   expect screen_after("s3\ra").contains("Range 2") and screen_after("s3\ra").contains("4/5")
+}
+
+test "the game opens on the commission, and the key that closes it does nothing else" {
+  var app = App(1)
+  letter = render(edit app, "")
+  expect letter.contains("±0.02 °C") and screen_after("?") == letter
+  expect render(edit app, "b") == screen_after("")
+}
+
+test "quitting a survey asks first" {
+  var app = App(1)
+  expect render(edit app, " q").contains("Abandon the survey?") and not app.has_quit
+  expect render(edit app, "n") == screen_after("") and not app.has_quit
+  _ = render(edit app, "qy")
+  expect app.has_quit
 }

@@ -1,6 +1,4 @@
 // Types into the built program, PROGRAM, on a terminal of its own, and checks what it draws.
-//
-// Keep this to starting, a key or two and quitting. Test whole screens with a ui.Session.
 import exec
 import net
 import settings
@@ -28,9 +26,13 @@ fn main() {
   :started(child) = exec.start("{program} 1", options) else panic("it didn't start")
   terminal = Exec.stream(child, :input) else panic("it has no terminal")
   var screen = tui.Pane.new(80, 24, 0)
+  wait_for(terminal, edit screen, "Your commission")
+  terminal.add(" ".bytes)
   wait_for(terminal, edit screen, "Day 1 of 5")
   terminal.add("b".bytes)
   wait_for(terminal, edit screen, "The water boils at 96.22")
+  terminal.add("s2\r".bytes)
+  wait_for(terminal, edit screen, "Wind Gap is the lowest pass.")
   terminal.add("q".bytes)
 
   // Read to the end, since it can't end while the terminal's buffer is full.

@@ -1,0 +1,46 @@
+// The commission, which opens the game and explains it.
+import extra/tui { Frame, Style }
+import ./calendar
+import ./narration { degrees }
+import ./page { accent, faint, plain }
+import ./thermometer { stated_error }
+
+const skyline = [
+  `            /\                  /\      /\                 ~ ~   .---.`,
+  `      /\   /  \    /\     /\   /  \    /  \  /\             \\ _|_o_|_`,
+  `   /\/  \_/    \  /  \___/  \_/    \__/    \/  \/\           \(       )`,
+  `__/             \/                                \______     (_______)`,
+]
+
+const commands = [
+  ("Arrows", "walk (or h j k l)"),
+  ("t", "travel to a place that you know"),
+  ("b", "boil, for one bundle of fuel"),
+  ("n", "read the notebook"),
+  ("g", "gather deadwood"),
+  ("s", "compare the passes, and stake"),
+  ("r", "rest an hour, or sleep at night"),
+  ("q", "quit"),
+]
+
+pub fn draw() -> Frame {
+  var frame = page.new("Heights from a Kettle", "Your commission")
+  for at, line in skyline { frame.put(4, 1 + at, line, Style { color: :cyan }) }
+
+  paragraphs = [
+    "Madam: the new road must cross the ridge by the lowest of its five passes. You have {calendar.days} days, a kettle, and a thermometer true to ±{degrees(stated_error)} °C.",
+    "Water boils 1 °C cooler for every 300 m that you climb. But it also boils cooler when foul weather lowers the pressure, and a day's change in the weather can pass for 100 m. The passes are closer than that.",
+    "Wherever you boil becomes a camp. Boil there again, and any change is the weather's. From those returns your notebook works out the drift, and corrects the readings around them. Fuel is scarce, and none grows on the heights.",
+  ]
+
+  var row = 6
+  for text in paragraphs { row = page.paragraph(edit frame, row, text) + 1 }
+  for at, (key, action) in commands {
+    (column, width) = if at % 2 == 0 { (1, 6) } else { (42, 1) }
+    frame.put(column, row + at / 2, key.pad_start(width), accent)
+    frame.append("  {action}", plain)
+  }
+
+  frame.put(1, page.rows - 1, "Press any key. ? brings this letter back.", faint)
+  frame
+}
