@@ -188,6 +188,15 @@ pub fn Expedition.notebook(self) -> Notebook {
   Notebook(@readings, Benchmark { place: @land.station, height: @relief.height(@land.station) })
 }
 
+// Whatever the mountains and the weather really are, the same readings get the same corrections.
+pub proof fn corrections_use_only_readings(one: Expedition, other: Expedition) {
+  require one.readings == other.readings and one.land.station == other.land.station
+  require one.relief.height(one.land.station) == other.relief.height(other.land.station)
+  claim if one.notebook() returns first and other.notebook() returns second {
+    identical(first, second)
+  }
+}
+
 fn Expedition.need_time(self) {
   if @staked is not none { fail Refusal.already_staked }
   if @is_over() { fail Refusal.too_late }

@@ -1,3 +1,10 @@
+import extra/tui
+import ./field_page
+import ./notebook_page
+import ./stake_page
+import ./surveyors
+import ./travel_page
+
 fn at(place: Place) -> Expedition { Expedition { ..Expedition(1), place } }
 
 test "she sets out from the Station at dawn, and has seen only what's near it" {
@@ -100,4 +107,45 @@ test "there's no verdict before she stakes, and nothing to do after" {
   expect trip.boil() fails :already_staked
   expect trip.walk(:east) fails :already_staked
   expect trip.verdict()?.staked == :ibex
+}
+
+fn pages_of(trip: Expedition) -> List<tui.Frame> {
+  [
+    field_page.draw(trip, ""),
+    travel_page.draw(trip, 0),
+    notebook_page.draw(trip, trip.readings.size - 1),
+    stake_page.draw(trip, :ibex),
+  ]
+}
+
+test "until she stakes, no page depends on the true heights or pressures" {
+  trip = surveyors.methodical_survey(each(1..4))
+  var twin = copy trip
+  twin.weather.pressures = Expedition(99).weather.pressures
+  twin.relief = Expedition(99).relief
+  twin.relief.heights[trip.land.station.index()] = trip.relief.height(trip.land.station)
+  expect pages_of(twin).map(frame => frame.runs()) == pages_of(trip).map(frame => frame.runs())
+}
+
+test "the longest survey, with every bundle burned in a camp of its own, fits the pages" {
+  var trip = Expedition(1)
+  for _ in 0..starting_fuel {
+    trip.walk(:east)
+    _ = trip.boil()
+  }
+
+  for place in copy trip.land.deadwood {
+    while calendar.is_dark(trip.time) { trip.rest() }
+    trip.place = place
+    trip.gather()
+    _ = trip.boil()
+    for _ in 0..3 { trip.rest() }
+  }
+
+  while not trip.is_over() { trip.rest() }
+  texts = pages_of(trip).map(frame => frame.text())
+  expect texts[0].contains("Coach day, 06:00") and texts[0].contains("0/5")
+  expect texts[2].contains("20 readings")
+    and texts[2].contains("Camp T")
+    and texts[2].contains("Day 5")
 }

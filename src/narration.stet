@@ -59,7 +59,7 @@ pub fn surroundings(trip: Expedition) -> Text {
   if trip.has_deadwood(trip.place) { notes.push("There's a bundle of deadwood here (g).") }
   if calendar.is_dark(trip.time) {
     notes.push(
-      "Night has fallen. Sleep until dawn (r). The weather will drift while you do, unless you boil before and after to measure it."
+      "Night has fallen: sleep until dawn (r). Boiling before and after measures the night's drift."
     )
   }
 

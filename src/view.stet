@@ -30,7 +30,7 @@ pub fn show(edit app: App) {
   })
 }
 
-fn current_page(app: App) -> Frame {
+pub fn current_page(app: App) -> Frame {
   match app.page {
     :field if app.trip.verdict() is some(verdict) => verdict_page.draw(app.trip, verdict)
     :help => help_page.draw()

@@ -59,7 +59,7 @@ test "nightfall stops a journey, and she can't start one in the dark" {
   late = "r".repeat(13) + "lllltj"
   expect screen_after(late).contains("Night will stop you")
   stopped = screen_after(late + "\r")
-  expect stopped.contains("You stop short. Night has fallen.") and stopped.contains("20:00")
+  expect stopped.contains("You stop short. Night has fallen") and stopped.contains("20:00")
   expect screen_after(late + "\rt").contains("It's too dark")
 }
 

@@ -1,0 +1,55 @@
+// Plays at random, and checks the rules from the player's side after every key.
+import ./field_page
+import ./page
+import ./view
+
+table Move   | keys: Str {
+  north      | "kkkk"
+  east       | "lll"
+  south      | "jj"
+  west       | "hhh"
+  boil       | "b"
+  gather     | "g"
+  rest       | "r"
+  idle       | "rrrrrrrrrrrrrrr"
+  fetch_wood | "t\rg"
+  revisit    | "tjj\rb"
+  browse     | "nkkjn"
+  waver      | "s2js"
+  read_help  | "? "
+  stake      | "sj\rnn"
+}
+
+fn press_and_check(edit app: App, char: Char) {
+  before = copy app.trip
+  app.press(if char == '\r' { :enter } else { :char(char) })
+  after = app.trip
+  expect after.readings.first_items(before.readings.size) == before.readings
+  expect after.readings.size - before.readings.size == max(before.fuel - after.fuel, 0)
+  expect after.land.ground(after.place) is not :crag
+
+  // The message never runs into the row of keys.
+  var sheet = view.current_page(app)
+  expect page.paragraph(edit sheet, field_page.message_row, app.message) < page.rows
+}
+
+test "no keys break a rule or a page" (seed: Int, moves: List<Move>) {
+  set_time_limit(120s)
+  var app = App { ..App(seed), page: :field }
+  for move in moves.first_items(30) {
+    for char in move.keys.chars { press_and_check(edit app, char) }
+  }
+}
+
+test "when the time runs out, she can still stake" {
+  var app = App { ..App(1), page: :field }
+  for char in ("b" + "r".repeat(80)).chars { press_and_check(edit app, char) }
+  expect app.trip.is_over() and app.message.starts_with("The mail coach is waiting.")
+  for char in "nns2\r".chars { press_and_check(edit app, char) }
+  expect app.trip.verdict() is some(verdict) and verdict.is_right()
+}
+
+test "nightfall at a camp with deadwood has room for all that there is to say" {
+  var app = App { ..App(0), page: :field }
+  for char in ("t\rgt\rgb" + "r".repeat(15)).chars { press_and_check(edit app, char) }
+}
