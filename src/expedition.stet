@@ -1,16 +1,15 @@
 // One survey, and all that the surveyor can do in it. The true heights and pressures are private
 // to this module.
-import arrays
 import random { Rng }
 import ./calendar { Minute, deadline, hour_of }
 import ./grid { Direction, Place, square_count }
-import ./land { Land, Pass }
+import ./land { Land, Pass, pass_count }
 import ./landscape
 import ./notebook { Benchmark, Notebook }
 import ./reading { Reading }
 import ./relief { Relief }
 import ./sight
-import ./thermometer { is_true_reading, max_slip }
+import ./thermometer { Height, is_true_reading, max_slip }
 import ./verdict { Verdict }
 import ./weather { Sky, Weather }
 
@@ -178,7 +177,9 @@ pub fn Expedition.verdict(self) -> Verdict? {
   }
 
   staked = try @staked
-  Verdict(staked, arrays.map(@land.passes, place => @relief.height(place)), @weather)
+  var heights: [Height; pass_count] = [0; pass_count]
+  for at, place in @land.passes { heights[at] = @relief.height(place) }
+  Verdict(staked, heights, @weather)
 }
 
 // The Station was levelled from the coast before she came.

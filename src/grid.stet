@@ -1,5 +1,4 @@
 // The squares of the map. North is at the top.
-import arrays
 
 pub const columns = 28
 pub const rows = 18
@@ -18,13 +17,13 @@ pub table Direction | dx: Int | dy: Int {
   west              | -1      | 0
 }
 
-pub const places: [Place; square_count] =
-  arrays.filled_by(index => { Place { x: index % columns, y: index / columns } })
+pub const places: List<Place> =
+  List.filled_by(square_count, index => { Place { x: index % columns, y: index / columns } })
 
 // Returns none for a square that's off the map.
 pub fn place_at(x: Int, y: Int) -> Place? { Place { x: try Column.of(x), y: try Row.of(y) } }
 
-// Where this place comes in `places`, and in any other array that covers the map.
+// Where this place comes in `places`, and in any array that covers the map.
 pub fn Place.index(self) -> Index { @y * columns + @x }
 
 pub fn Place.toward(self, direction: Direction) -> Place? {

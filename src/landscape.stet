@@ -1,6 +1,5 @@
 // Makes up a range: a ridge with five passes, a valley down each side of every pass, spurs between
 // the valleys, and a river along the south.
-import arrays
 import graph
 import random { Rng }
 import ./grid { Place, Row, columns, place_at, places, rows, square_count }
@@ -19,10 +18,11 @@ const sides = [-1, 1]
 pub fn generate(edit rng: Rng) -> Land {
   crest = wander(edit rng, 6, 8)
   river = wander(edit rng, rows - 3, rows - 1)
-  passes: [Place; pass_count] = arrays.filled_by(number => {
+  var passes = [Place { x: 0, y: 0 }; pass_count]
+  for number in 0..pass_count {
     x = 2 + number * (columns - 5) / (pass_count - 1) + rng.between(-1, 1)
-    Place { x, y: crest[x] }
-  })
+    passes[number] = Place { x, y: crest[x] }
+  }
 
   station_x = rng.between(4, columns - 5)
   station = Place { x: station_x, y: river[station_x] }
@@ -45,10 +45,13 @@ pub fn generate(edit rng: Rng) -> Land {
 // A line across the map that moves by at most one row at a time.
 fn wander(edit rng: Rng, top: Row, bottom: Row) -> [Row; columns] {
   var y = rng.between(top, bottom)
-  arrays.filled_by(_ => {
+  var line: [Row; columns] = [top; columns]
+  for x in 0..columns {
     if rng.chance(0.45) { y = (y + rng.between(-1, 1)).clamp(top, bottom) }
-    y
-  })
+    line[x] = y
+  }
+
+  line
 }
 
 // Whatever runs off the map is left out.

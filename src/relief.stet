@@ -1,5 +1,4 @@
 // The true heights of a range.
-import arrays
 import random { Rng }
 import ./grid { Place, places, square_count }
 import ./land { Land, Pass, pass_count }
@@ -18,11 +17,11 @@ const min_gap = 15
 const max_gap = 28
 
 pub fn Relief.new(land: Land, edit rng: Rng) -> Relief {
-  var heights: [Height; square_count] = arrays.filled_by(index => {
-    place = places[index]
-    if land.ground(place) is :crag { return crag_height }
-    shoulder_height - fall_per_row * land.rows_from_crest(place) + rng.between(-40, 40)
-  })
+  var heights: [Height; square_count] = [crag_height; square_count]
+  for place in places.filter(place => land.ground(place) is not :crag) {
+    fall = fall_per_row * land.rows_from_crest(place)
+    heights[place.index()] = shoulder_height - fall + rng.between(-40, 40)
+  }
 
   var height = rng.between(2300, 2500)
   for pass in rng.sample(Pass.all, pass_count) {

@@ -27,8 +27,8 @@ fn part_way(from: Int, to: Int, step: Int, steps: Int) -> Int {
 test "a wall of crags hides the ground behind it, and not the skyline" {
   eye = Place { x: 5, y: 10 }
   var land = Land {
-    grounds: [:meadow; places.size],
-    crest: [0; 28],
+    grounds: [:meadow; grid.square_count],
+    crest: [0; grid.columns],
     passes: [eye; 5],
     station: eye,
     deadwood: [],

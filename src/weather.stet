@@ -1,5 +1,4 @@
 // The true weather of one survey: a pressure for each hour, which is the same all over the range.
-import arrays
 import math { tau }
 import random { Rng }
 import ./calendar { Hour, hour_count }
@@ -42,16 +41,17 @@ table sky_for(fairness: Int) -> Sky {
 
 pub fn Weather.new(edit rng: Rng) -> Weather {
   waves = swells.map(((size, period)) => Wave(edit rng, size, period))
-  pressures: [Pressure; hour_count] =
-    arrays.filled_by(hour => { standard_pressure + whole(waves.sum(wave => wave.at(hour))) })
 
   // Damp air clouds the sky too, so the sky hints at the pressure and doesn't measure it.
   damp = Wave(edit rng, 90.0, 37.0)
-  skies: [Sky; hour_count] = arrays.filled_by(hour => {
-    sky_for(pressures[hour] - standard_pressure - whole(damp.at(hour)))
-  })
+  var weather = Weather { pressures: [standard_pressure; hour_count], skies: [:fair; hour_count] }
+  for hour in 0..hour_count {
+    swing = whole(waves.sum(wave => wave.at(hour)))
+    weather.pressures[hour] = standard_pressure + swing
+    weather.skies[hour] = sky_for(swing - whole(damp.at(hour)))
+  }
 
-  Weather { pressures, skies }
+  weather
 }
 
 fn whole(swing: F64) -> Int { swing.round().to_int() else panic("a wave's size is finite") }
