@@ -24,7 +24,12 @@ pub const places: List<Place> =
 pub fn place_at(x: Int, y: Int) -> Place? { Place { x: try Column.of(x), y: try Row.of(y) } }
 
 // Where this place comes in `places`, and in any array that covers the map.
-pub fn Place.index(self) -> Index { @y * columns + @x }
+pub fn Place.index(self) -> Index {
+  // No two places share an index, so none is given another's height.
+  claim result % columns == @x and result / columns == @y
+
+  @y * columns + @x
+}
 
 pub fn Place.toward(self, direction: Direction) -> Place? {
   place_at(@x + direction.dx, @y + direction.dy)
