@@ -13,3 +13,18 @@
 5. I stake once, and I'm told that I was right exactly when my pass is the lowest.
 6. Every range is fair: I can walk to every pass, and just one of them is the lowest.
 7. Returning to earlier camps pays, and the notebook is honest about how unsure it is.
+
+## Other rules that a player would notice
+- She sets out at 06:00 with 4 bundles, and her pack holds 5. A range has 16 more, in its forests, and they don't grow back.
+- Boiling and gathering each take 30 minutes. A reading has the pressure of the hour in which the fire was lit.
+- A step takes 10 minutes along a stream, 15 in a meadow, 20 in a forest, and 30 on scree or a pass. Crags can't be climbed.
+- From 20:00 to 06:00 she can boil, but not walk or gather, and resting sleeps until dawn. Nightfall stops a journey where it is.
+- At 06:00 after the fifth day she can only read her notebook and stake.
+- The pressure is the same all over the range. The sky hints at it, and sets how far she sees. The notebook records the sky and doesn't use it.
+- Crags hide the ground behind them, but not other crags or passes. Travel only crosses ground that she has seen.
+- Each pass is 15 to 28 m above the next lower one. Nothing on the map hints at their order.
+- The notebook assumes how large and how slow weather's swings usually are, which is the same in every game. Before any return or Station reading it corrects nothing, and long after one its correction fades to nothing.
+- She may stake at any time, on any pass, even one that she never found.
+- The right pass makes her name if the notebook put every other pass above it by more than the doubt, and otherwise she was merely right. A miss by up to 30 m is a near miss, and a larger one ruins her.
+- After a verdict, the next range is the one with the next number.
+- Ctrl-C quits without asking. A window smaller than 80 by 24 shows only a request to enlarge it.
