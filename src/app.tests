@@ -20,9 +20,16 @@ table Move   | keys: Str {
   stake      | "sj\rnn"
 }
 
+// A game that has got as far as `trip`, and shows the map.
+pub fn playing(trip: Expedition) -> App { App { trip, page: :field, message: surroundings(trip) } }
+
+pub fn key_for(char: Char) -> Key {
+  if char == '\r' { :enter } else { :char(char) }
+}
+
 fn press_and_check(edit app: App, char: Char) {
   before = copy app.trip
-  app.press(if char == '\r' { :enter } else { :char(char) })
+  app.press(key_for(char))
   after = app.trip
   expect after.readings.first_items(before.readings.size) == before.readings
   expect after.readings.size - before.readings.size == max(before.fuel - after.fuel, 0)

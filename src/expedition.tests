@@ -5,7 +5,40 @@ import ./stake_page
 import ./surveyors
 import ./travel_page
 
-fn at(place: Place) -> Expedition { Expedition { ..Expedition(1), place } }
+fn at(place: Place) -> Expedition { moved_to(Expedition(1), place) }
+
+// Puts her somewhere else, in no time.
+pub fn moved_to(trip: Expedition, place: Place) -> Expedition { Expedition { ..trip, place } }
+
+// The same survey with other true heights and pressures, under which `readings` come out the same.
+// A place that's 9 m higher boils alike under 1 hPa more, so the places and hours that readings
+// link are shifted together. The Station stays where it is.
+pub fn twin_of(trip: Expedition, readings: [Reading], edit rng: Rng) -> Expedition {
+  var groups = List.filled_by(square_count + calendar.hour_count, at => at)
+  for entry in readings {
+    (one, other) = (groups[entry.place.index()], groups[square_count + entry.hour()])
+    groups = groups.map(group => if group == other { one } else { group })
+  }
+
+  loop {
+    var shifts = groups.map(_ => rng.between(-15, 15))
+    shifts[groups[trip.land.station.index()]] = 0
+    var relief = copy trip.relief, weather = copy trip.weather
+    for at in 0..square_count { relief.heights[at] += 9 * shifts[groups[at]] }
+    for hour in 0..calendar.hour_count {
+      weather.pressures[hour] += 10 * shifts[groups[square_count + hour]]
+    }
+
+    if Set.of(trip.land.passes.map(place => relief.height(place))).size == pass_count {
+      return Expedition { ..trip, relief, weather }
+    }
+  }
+}
+
+// What the levellers would find.
+pub fn truth_of(trip: Expedition) -> Verdict {
+  Expedition { ..trip, staked: :raven }.verdict() else panic("she has staked")
+}
 
 test "she sets out from the Station at dawn, and has seen only what's near it" {
   trip = Expedition(1)
@@ -120,10 +153,9 @@ fn pages_of(trip: Expedition) -> List<tui.Frame> {
 
 test "until she stakes, no page depends on the true heights or pressures" {
   trip = surveyors.methodical_survey(each(1..4))
-  var twin = copy trip
-  twin.weather.pressures = Expedition(99).weather.pressures
-  twin.relief = Expedition(99).relief
-  twin.relief.heights[trip.land.station.index()] = trip.relief.height(trip.land.station)
+  var rng = random.new(99)
+  twin = twin_of(trip, trip.readings, edit rng)
+  expect twin.relief != trip.relief and twin.weather != trip.weather
   expect pages_of(twin).map(frame => frame.runs()) == pages_of(trip).map(frame => frame.runs())
 }
 

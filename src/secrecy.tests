@@ -1,0 +1,62 @@
+// Presses the same keys in two ranges whose true heights and pressures differ, but whose readings
+// agree. Until she stakes, she has to see the same in both, down to the messages and the colors.
+import random { Rng }
+import extra/tui { Run }
+import ./app { key_for, playing }
+import ./expedition { Expedition, moved_to, truth_of, twin_of }
+import ./land { Pass }
+import ./surveyors
+import ./view
+
+// `screens` has the first screen, and then the one after each key.
+data Play { screens: List<List<List<Run>>>, ending: Expedition }
+
+fn play(start: Expedition, keys: Str) -> Play {
+  var game = playing(start)
+  var screens: List<List<List<Run>>> = [view.current_page(game).runs()]
+  for char in keys.chars {
+    game.press(key_for(char))
+    screens.push(view.current_page(game).runs())
+  }
+
+  Play { screens, ending: game.trip }
+}
+
+// Returns whether the two ranges had different answers.
+fn expect_no_leak(start: Expedition, keys: Str, edit rng: Rng) -> Bool {
+  real = play(start, keys)
+  twin = twin_of(start, real.ending.readings, edit rng)
+  other = play(twin, keys)
+  expect real.ending.staked is none and other.ending.readings == real.ending.readings
+  expect every at in 0..real.screens.size { other.screens[at] == real.screens[at] }
+  truth_of(twin).lowest != truth_of(start).lowest
+}
+
+// Steps off a pass and back, boils, opens each page, is refused, rests and travels.
+const visit = "jkbnkns12345s?  qnhgrbtj\r"
+
+test "nothing that she does on a pass tells her how it ranks" {
+  set_time_limit(120s)
+  var rng = random.new(1), other_answers = 0
+  for start in [
+    Expedition(1),
+    Expedition(2),
+    surveyors.hasty_survey(3),
+    surveyors.hasty_survey(4),
+  ] {
+    for pass in Pass.all {
+      on_pass = moved_to(start, start.land.place_of(pass))
+      if expect_no_leak(on_pass, visit, edit rng) { other_answers += 1 }
+    }
+  }
+
+  expect other_answers >= 10
+}
+
+test "nor do returns, the Station, the nights or the end of her time" {
+  set_time_limit(120s)
+  var rng = random.new(2)
+  _ = expect_no_leak(Expedition(5), "bt\rgbrrbtj\rbnkn" + "r".repeat(75) + "bnns1s", edit rng)
+  _ = expect_no_leak(surveyors.methodical_survey(6), visit, edit rng)
+  _ = expect_no_leak(surveyors.shrewd_survey(7), visit, edit rng)
+}
