@@ -17,8 +17,16 @@ pub type App {
   pub readonly message: Text,
   pub readonly has_quit: Bool = false,
 }
+  // A survey is only replaced after its verdict.
+  claim every pub method {
+    if old @trip.staked is none { @trip.continues(old @trip) }
+  }
 
 pub fn App.new(seed: Int) -> App {
+  claim result.trip.is_start_of(seed)
+  claim never uses Expedition.boil
+  claim never uses Expedition.stake
+
   trip = Expedition(seed)
   App { message: surroundings(trip), trip }
 }
@@ -32,6 +40,46 @@ table direction_of(key: Key) -> Direction? {
 }
 
 pub fn App.press(edit self, key: Key) {
+  // After the verdict, `a` starts the next range, and no other key changes the survey.
+  claim if old @trip.staked is not none {
+    if old @page is :field and key is :char('a') {
+      @trip.is_start_of(old @trip.seed +% 1)
+    } else {
+      identical(@trip, old @trip)
+    }
+  }
+
+  // Before it, `b` on the map boils once if she can, and no other key takes a reading or any fuel.
+  claim if old @trip.staked is none {
+    if old @page is :field
+        and key is :char('b')
+        and old @trip.fuel > 0
+        and not old @trip.is_over() {
+      @trip.fuel == old @trip.fuel - 1
+        and @trip.readings.size == old @trip.readings.size + 1
+        and @trip.readings.last() is some(entry)
+        and entry.place == old @trip.place
+        and entry.time == old @trip.time
+    } else {
+      @trip.fuel >= old @trip.fuel and @trip.readings == old @trip.readings
+    }
+  }
+
+  // Enter stakes on the pass that's chosen, and no other key stakes.
+  claim if old @trip.staked is none {
+    if old @page is :stake(choice) and key is :enter {
+      @trip.staked == choice
+    } else {
+      @trip.staked is none
+    }
+  }
+
+  // Nor does a key find anything out from a copy of the survey.
+  claim Expedition.boil.calls.size <= 1
+  claim before Expedition.boil(trip) { key is :char('b') and identical(trip, old @trip) }
+  claim before Expedition.new(_) { old @trip.staked is not none }
+  claim never uses Expedition.verdict
+
   match @page {
     :field if @trip.staked is not none => @press_in_verdict(key)
     :field => @press_in_field(key) catch refusal { @message = refusal.message }

@@ -18,6 +18,7 @@ table Move   | keys: Str {
   waver      | "s2js"
   read_help  | "? "
   stake      | "sj\rnn"
+  next_range | "a"
 }
 
 // A game that has got as far as `trip`, and shows the map.
@@ -27,12 +28,20 @@ pub fn key_for(char: Char) -> Key {
   if char == '\r' { :enter } else { :char(char) }
 }
 
+fn first_map(seed: Int) -> Text { view.current_page(playing(Expedition(seed))).text() }
+
 fn press_and_check(edit app: App, char: Char) {
   before = copy app.trip
+  starts_again = char == 'a' and app.page is :field and before.staked is not none
   app.press(key_for(char))
   after = app.trip
-  expect after.readings.first_items(before.readings.size) == before.readings
-  expect after.readings.size - before.readings.size == max(before.fuel - after.fuel, 0)
+  if starts_again {
+    expect view.current_page(app).text() == first_map(before.seed +% 1)
+  } else {
+    expect after.readings.first_items(before.readings.size) == before.readings
+    expect after.readings.size - before.readings.size == max(before.fuel - after.fuel, 0)
+  }
+
   expect after.land.ground(after.place) is not :crag
 
   // The message never runs into the row of keys.
@@ -59,4 +68,13 @@ test "when the time runs out, she can still stake" {
 test "nightfall at a camp with deadwood has room for all that there is to say" {
   var app = App { ..App(0), page: :field }
   for char in ("t\rgt\rgb" + "r".repeat(15)).chars { press_and_check(edit app, char) }
+}
+
+test "`a` does nothing until the verdict, and then starts the next range" {
+  seed = each(1, -1, Int.max_value())
+  var app = playing(Expedition(seed))
+  for char in "bananasas?at".chars { press_and_check(edit app, char) }
+  expect app.trip.seed == seed and app.trip.readings.size == 1
+  for char in "ats\rnana".chars { press_and_check(edit app, char) }
+  expect view.current_page(app).text() == first_map(seed +% 1)
 }

@@ -82,7 +82,30 @@ pub type Expedition {
     if old @staked is not none { identical(self, old self) }
   }
 
+// This is the same survey as `earlier`, in the same mountains and weather, with all its readings.
+pub spec fn Expedition.continues(self, earlier: Expedition) -> Bool {
+  @seed == earlier.seed
+    and @land == earlier.land
+    and @relief == earlier.relief
+    and @weather == earlier.weather
+    and @time >= earlier.time
+    and @readings.size >= earlier.readings.size
+    and @readings[..earlier.readings.size] == earlier.readings
+}
+
+// She has yet to do anything in this range.
+pub spec fn Expedition.is_start_of(self, seed: Int) -> Bool {
+  @seed == seed
+    and @place == @land.station
+    and @time == 6 * 60
+    and @fuel == 4
+    and @readings.is_empty()
+    and @staked is none
+}
+
 pub fn Expedition.new(seed: Int) -> Expedition {
+  claim result.is_start_of(seed)
+
   var rng = random.new(seed)
   land = landscape.generate(edit rng)
   relief = Relief(land, edit rng)

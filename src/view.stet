@@ -12,6 +12,8 @@ import ./verdict_page
 
 pub fn show(edit app: App) {
   ui.on_event(event => {
+    claim App.press.calls.size <= 1
+
     :key(key, :plain) = event else return false
     if not app.has_quit { app.press(key) }
     if app.has_quit { ui.quit() }
@@ -31,6 +33,9 @@ pub fn show(edit app: App) {
 }
 
 pub fn current_page(app: App) -> Frame {
+  // Drawing can't try a key on a copy of the game.
+  claim never uses App.press
+
   match app.page {
     :field if app.trip.verdict() is some(verdict) => verdict_page.draw(app.trip, verdict)
     :help => help_page.draw()
