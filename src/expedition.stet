@@ -64,6 +64,9 @@ pub type Expedition {
     @land.deadwood.has(place) and @gathered.count(other => other == place) == 1
   }
 
+  // No two passes are level.
+  claim @relief.parts_passes_by(1, @land)
+
   // Nothing that she does changes the mountains or the weather, or turns back the clock.
   claim every method {
     @land == old @land
@@ -196,7 +199,15 @@ pub fn Expedition.verdict(self) -> Verdict? {
   claim (result is none) == (@staked is none)
   claim if result is some(found) {
     found.staked == @staked
+      and found.weather == @weather
       and every at, place in @land.passes { found.heights[at] == @relief.heights[place.index()] }
+  }
+
+  // Just one pass is the lowest, and she's right only if she named that one.
+  claim if result is some(found) {
+    found.is_right() == (found.staked == found.lowest) and every pass: Pass {
+      pass == found.lowest or found.heights[Int(pass)] > found.heights[Int(found.lowest)]
+    }
   }
 
   staked = try @staked

@@ -32,6 +32,12 @@ pub data Land {
   deadwood: List<Place>,
 }
 
+pub spec fn runs_west_to_east(passes: [Place]) -> Bool {
+  every east in 0..passes.size {
+    every west in 0..east { passes[west].x < passes[east].x }
+  }
+}
+
 pub fn Land.ground(self, place: Place) -> Ground { @grounds[place.index()] }
 
 pub fn Land.place_of(self, pass: Pass) -> Place { @passes[Int(pass)] }

@@ -3,7 +3,7 @@
 import graph
 import random { Rng }
 import ./grid { Place, Row, columns, place_at, places, rows, square_count }
-import ./land { Ground, Land, pass_count }
+import ./land { Ground, Land, pass_count, runs_west_to_east }
 
 const deadwood_count = 16
 const grove_count = 22
@@ -16,10 +16,15 @@ const scree_line = 3
 const sides = [-1, 1]
 
 pub fn generate(edit rng: Rng) -> Land {
+  claim runs_west_to_east(result.passes)
+
   crest = wander(edit rng, 6, 8)
   river = wander(edit rng, rows - 3, rows - 1)
   var passes = [Place { x: 0, y: 0 }; pass_count]
   for number in 0..pass_count {
+    invariant runs_west_to_east(passes[..number])
+    invariant every at in 0..number { passes[at].x < 1 + number * (columns - 5) / (pass_count - 1) }
+
     x = 2 + number * (columns - 5) / (pass_count - 1) + rng.between(-1, 1)
     passes[number] = Place { x, y: crest[x] }
   }

@@ -1,7 +1,7 @@
 // The true heights of a range.
 import random { Rng }
 import ./grid { Place, places, square_count }
-import ./land { Land, Pass, pass_count }
+import ./land { Land, Pass, pass_count, runs_west_to_east }
 import ./thermometer { Height }
 
 pub data Relief { heights: [Height; square_count] }
@@ -16,7 +16,19 @@ const crag_height = 3200
 const min_gap = 15
 const max_gap = 28
 
+// Any two passes differ in height by at least this much.
+pub spec fn Relief.parts_passes_by(self, metres: Int, land: Land) -> Bool {
+  every east in 0..pass_count {
+    every west in 0..east {
+      (@heights[land.passes[east].index()] - @heights[land.passes[west].index()]).abs() >= metres
+    }
+  }
+}
+
 pub fn Relief.new(land: Land, edit rng: Rng) -> Relief {
+  proved require runs_west_to_east(land.passes)
+  claim result.parts_passes_by(15, land)
+
   var heights: [Height; square_count] = [crag_height; square_count]
   for place in places.filter(place => land.ground(place) is not :crag) {
     fall = fall_per_row * land.rows_from_crest(place)
@@ -24,11 +36,21 @@ pub fn Relief.new(land: Land, edit rng: Rng) -> Relief {
   }
 
   var height = rng.between(2300, 2500)
-  for pass in rng.sample(Pass.all, pass_count) {
+  order = rng.sample(Pass.all, pass_count)
+  for rank, pass in order {
+    invariant every at in 0..rank { heights[land.place_of(order[at]).index()] + 15 <= height }
+    invariant every at in 0..rank {
+      every below in 0..at {
+        heights[land.place_of(order[below]).index()] + 15
+          <= heights[land.place_of(order[at]).index()]
+      }
+    }
+
     heights[land.place_of(pass).index()] = height
     height += rng.between(min_gap, max_gap)
   }
 
+  proof pigeonhole_in_range(order, pass => Int(pass), 0, pass_count)
   Relief { heights }
 }
 

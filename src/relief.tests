@@ -13,6 +13,17 @@ test "no two passes are within 15 m of each other" (seed: Int) {
   for rank in 1..pass_count { expect heights[rank] - heights[rank - 1] >= 15 }
 }
 
+test "each pass is from 15 to 28 m above the next lower one" {
+  var gaps = Set<Int>()
+  for seed in 0..100 {
+    (land, relief) = range_of(seed)
+    heights = land.passes.map(place => relief.height(place)).sorted()
+    for rank in 1..pass_count { gaps.add(heights[rank] - heights[rank - 1]) }
+  }
+
+  expect gaps.keys().sorted() == List.filled_by(14, at => 15 + at)
+}
+
 test "a pass is the top of any road over it, and the foot of the crags beside it" (seed: Int) {
   (land, relief) = range_of(seed)
   for pass in land.passes {
