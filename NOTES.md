@@ -3,6 +3,7 @@
 ## Open questions about the spec
 - **How exact should the physics be?** The game uses the straight-line rule that surveyors used: water boils at 100 °C at sea level under 1013 hPa, 1 °C lower for each 300 m, and 0.03 °C lower for each hPa that the weather takes away. The real curve bends a little.
 - **Does she know any height to begin with?** She knows one, the Station's, since a kettle can only compare. It's the only figure about the range that the notebook uses and she didn't measure.
+- **When has the notebook shown that a pass is the lowest?** A lead that's larger than its doubt is a poor sign when the doubt is wide: with one boiling on each pass, such a favorite was wrong about 3 times in 10. So the stake page only says "clearly" if no doubt is over 100 m, and otherwise warns her. The colors of the bars, and the rule for making her name, still ask only for a lead larger than its doubt. Should they be as strict?
 - **Should a game be saved?** The spec doesn't ask for it and a game is short, so it isn't. Quitting asks first.
 
 ## Rules that must always hold

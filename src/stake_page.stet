@@ -14,6 +14,9 @@ const zero_column = 52
 const axis_right = 78
 const metres_per_column = 6
 
+const how_to_compare =
+  "To compare two passes closely, boil on one, then the other, then the first again."
+
 pub fn draw(trip: Expedition, choice: Pass) -> Frame {
   var frame = page.new("Stake your reputation", "")
   _ = page.paragraph(
@@ -102,9 +105,13 @@ fn advice(trip: Expedition, choice: Pass) -> Text {
 
   rivals = standings.rivals(trip, choice)
   if rivals.is_empty() {
-    return "Your readings put every other pass clearly above {choice.title}."
+    if standings.is_closely_compared(trip, choice) {
+      return "Your readings put every other pass clearly above {choice.title}."
+    }
+
+    return "Your readings put every other pass above {choice.title}, but with doubts this wide the weather alone could have done that. {how_to_compare}"
   }
 
   names = rivals.map(pass => Text(pass.title)).join(", ")
-  "Your readings haven't ruled out: {names}. To compare two passes closely, boil on one, then the other, then the first again."
+  "Your readings haven't ruled out: {names}. {how_to_compare}"
 }

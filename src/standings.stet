@@ -3,6 +3,10 @@ import ./expedition { Expedition }
 import ./land { Pass }
 import ./notebook { Estimate }
 
+// A lead that clears a doubt wider than this is about as large as all the passes' differences
+// together, so it's mostly weather, and about one such favorite in four isn't the lowest.
+const widest_safe_doubt = 100
+
 // Returns none until she has boiled on a pass. Of equals, it's the one to the west.
 pub fn favorite(trip: Expedition) -> Pass? {
   notebook = trip.notebook()
@@ -24,4 +28,9 @@ pub fn rivals(trip: Expedition, choice: Pass) -> List<Pass> {
     is_higher = rise(trip, choice, pass) is some(lead) and lead.metres > lead.doubt
     pass != choice and not is_higher
   })
+}
+
+// Whether she has compared every other pass with this one closely enough to trust a lead.
+pub fn is_closely_compared(trip: Expedition, choice: Pass) -> Bool {
+  Pass.all.all(pass => rise(trip, choice, pass) is some(lead) and lead.doubt <= widest_safe_doubt)
 }

@@ -5,7 +5,8 @@ test "with no readings there's no favorite, and every other pass is a rival" {
   expect rivals(Expedition(1), :ibex) == [:raven, :wind, :monk, :notch]
 }
 
-test "a pass with no rivals left really is the lowest, in the first 40 ranges" {
+// This isn't so in every range. advice.tests measures how often the player is misled.
+test "after shrewd surveys of the first 40 ranges, a pass with no rivals left is the lowest" {
   set_time_limit(120s)
   var certain = 0
   for seed in 0..40 {
