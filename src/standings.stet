@@ -22,8 +22,18 @@ pub fn rise(trip: Expedition, base: Pass, pass: Pass) -> Estimate? {
   trip.notebook().rise(trip.land.place_of(base), trip.land.place_of(pass))
 }
 
+// The notebook puts `pass` above `choice`, by more than the doubt.
+pub spec fn is_ruled_out(trip: Expedition, choice: Pass, pass: Pass) -> Bool {
+  trip.notebook().rise(trip.land.passes[Int(choice)], trip.land.passes[Int(pass)]) is some(lead)
+    and lead.metres - lead.doubt > 0
+}
+
 // The other passes that her readings haven't shown to be higher than this one.
 pub fn rivals(trip: Expedition, choice: Pass) -> List<Pass> {
+  claim every pass: Pass {
+    result.has(pass) == (pass != choice and not is_ruled_out(trip, choice, pass))
+  }
+
   Pass.all.filter(pass => {
     is_higher = rise(trip, choice, pass) is some(lead) and lead.metres > lead.doubt
     pass != choice and not is_higher

@@ -25,6 +25,12 @@ table Reputation | title: Str                   | color: tui.Color | story: Str 
 
 fn reputation(trip: Expedition, verdict: Verdict) -> Reputation {
   claim (result is :made | :sound) == verdict.is_right()
+  claim (result is :dented) == (0 < verdict.extra_climb <= 30)
+  claim if verdict.is_right() {
+    (result is :made) == every pass: Pass {
+      pass == verdict.staked or standings.is_ruled_out(trip, verdict.staked, pass)
+    }
+  }
 
   if not verdict.is_right() {
     return if verdict.extra_climb <= near_miss { :dented } else { :ruined }
