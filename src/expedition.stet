@@ -3,7 +3,7 @@
 import random { Rng }
 import ./calendar { Minute, deadline, hour_of }
 import ./grid { Direction, Place, square_count }
-import ./land { Land, Pass, pass_count }
+import ./land { Ground, Land, Pass, pass_count }
 import ./landscape
 import ./notebook { Benchmark, Notebook }
 import ./reading { Reading }
@@ -128,7 +128,30 @@ pub fn Expedition.has_deadwood(self, place: Place) -> Bool {
 
 pub fn Expedition.is_over(self) -> Bool { @time >= deadline }
 
+// The claims below spell out the figures in NOTES.md, so that changing a constant breaks them.
+spec fn Expedition.has_time(self) -> Bool { @staked is none and @time < 5 * 24 * 60 + 6 * 60 }
+
+spec fn Expedition.has_daylight(self) -> Bool { @has_time() and 6 <= @time / 60 % 24 < 20 }
+
+spec fn minutes_to_enter(ground: Ground) -> Int? {
+  match ground {
+    :stream => 10
+    :meadow => 15
+    :forest => 20
+    :scree | :saddle => 30
+    :crag => none
+  }
+}
+
 pub fn Expedition.walk(edit self, direction: Direction) {
+  claim if old @has_daylight()
+      and (old @place).toward(direction) is some(next)
+      and minutes_to_enter(@land.grounds[next.index()]) is some(minutes) {
+    succeeds and @place == next and @time == old @time + minutes
+  } else {
+    fails
+  }
+
   claim if fails { identical(self, old self) }
 
   @need_daylight()
@@ -140,6 +163,12 @@ pub fn Expedition.walk(edit self, direction: Direction) {
 }
 
 pub fn Expedition.gather(edit self) {
+  claim succeeds
+    == (old @has_daylight()
+      and old @fuel < 5
+      and @land.deadwood.has(old @place)
+      and not (old @gathered).has(old @place))
+  claim if succeeds { @place == old @place and @time == old @time + 30 }
   claim if fails {
     identical(self, old self)
   } else {
@@ -155,7 +184,8 @@ pub fn Expedition.gather(edit self) {
 }
 
 pub fn Expedition.boil(edit self) -> Reading {
-  claim fails == (old @fuel == 0 or old @time >= deadline or old @staked is not none)
+  claim succeeds == (old @has_time() and old @fuel > 0)
+  claim if succeeds { @place == old @place and @time == old @time + 30 }
   claim if fails {
     identical(self, old self)
   } else {
@@ -179,6 +209,14 @@ pub fn Expedition.boil(edit self) -> Reading {
 
 // Waits for an hour by day, and sleeps until dawn by night.
 pub fn Expedition.rest(edit self) {
+  claim succeeds == old @has_time()
+  claim @place == old @place
+  claim if old @has_daylight() {
+    @time == old @time + 60
+  } else if succeeds {
+    @time % (24 * 60) == 6 * 60 and 0 < @time - old @time <= 10 * 60
+  }
+
   claim if fails { identical(self, old self) }
 
   @need_time()

@@ -89,6 +89,19 @@ test "the survey ends at dawn after the fifth day" {
   expect trip.walk(:east) fails :too_late
 }
 
+test "she sees further under a better sky, and further still from a pass" {
+  (sky, reach) =
+    each((Sky.clear, 5), (Sky.fair, 4), (Sky.overcast, 4), (Sky.rain, 3), (Sky.storm, 2))
+  (ground, extra) = each((Ground.meadow, 0), (Ground.saddle, 3))
+  var trip = Expedition { ..at(Place { x: 10, y: 10 }), seen: [false; square_count] }
+  trip.land.grounds = [ground; square_count]
+  trip.weather.skies[7] = sky
+  trip.rest()
+  expect trip.has_seen(Place { x: 10 + reach + extra, y: 10 })
+  expect not trip.has_seen(Place { x: 11 + reach + extra, y: 10 })
+  expect trip.boil().sky == sky
+}
+
 test "a boiling burns one bundle and adds one reading, until the fuel runs out" {
   var trip = Expedition(1)
   for count in 1..=4 {

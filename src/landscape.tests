@@ -29,7 +29,7 @@ fn expect_fair(land: Land) {
   }
 
   expect land.ground(land.station) is :stream
-  expect Set.of(land.deadwood).size == deadwood_count
+  expect Set.of(land.deadwood).size == 16
   expect land.deadwood.all(place => reached.has(place) and land.ground(place) is :forest)
 }
 

@@ -1,4 +1,5 @@
 import ./thermometer { Temperature }
+import ./weather { Sky }
 
 const station = Place { x: 0, y: 0 }
 const camp = Place { x: 1, y: 0 }
@@ -57,6 +58,17 @@ test "two readings in one hour are averaged" {
 test "a tie says nothing about the weather days later" {
   notebook = notebook_of([(station, 6, 990), (station, 9, 1020), (west, 110, 2400)])
   expect notebook.height(west) == notebook_of([(west, 110, 2400)]).height(west)
+}
+
+test "the sky that she wrote down makes no difference" {
+  notebook = notebook_of([(station, 6, 960), (west, 8, 2418), (east, 14, 2448), (west, 20, 2490)])
+  skies = [Sky.storm, :clear, :rain, :overcast]
+  other = Notebook(
+    List.filled_by(4, at => Reading { ..notebook.readings[at], sky: skies[at] }),
+    benchmark,
+  )
+  expect other.rise(west, east) == notebook.rise(west, east)
+  expect other.height(east) == notebook.height(east) and other.drift(11) == notebook.drift(11)
 }
 
 type Spot = Int where 0 <= it < 4

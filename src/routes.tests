@@ -1,3 +1,5 @@
+import ./surveyors
+
 test "a route leads where it says, in the time that it says" (seed: Int, choice: Size) {
   var trip = Expedition(seed)
   routes = Routes(trip)
@@ -23,4 +25,27 @@ test "the nearest goal is the quickest of those with a route" {
   expect routes.nearest(trip.land.passes) is none
   expect routes.nearest([trip.land.passes[0], beside, trip.place]) == trip.place
   expect routes.nearest([trip.land.passes[0], beside]) == beside
+}
+
+test "after a long survey, each route keeps to ground that she has seen, and none is quicker" {
+  trip = surveyors.hasty_survey(each(0..5))
+  routes = Routes(trip)
+  expect routes.to(trip.place)?.minutes == 0
+  for goal in places {
+    route = routes.to(goal) else continue
+    var place = trip.place, minutes = 0
+    for direction in route.steps {
+      place = place.toward(direction) else panic("a route stays on the map")
+      expect trip.has_seen(place)
+      minutes += trip.land.ground(place).minutes else panic("a route avoids the crags")
+    }
+
+    expect place == goal and minutes == route.minutes
+
+    // If one more step never beats a route, then nothing does.
+    for next in goal.neighbors().filter(next => trip.has_seen(next)) {
+      step = trip.land.ground(next).minutes else continue
+      expect routes.to(next) is some(onward) and onward.minutes <= minutes + step
+    }
+  }
 }

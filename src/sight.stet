@@ -41,4 +41,8 @@ test "a wall of crags hides the ground behind it, and not the skyline" {
   seen = visible_from(land, eye, 4)
   expect seen.has(eye) and seen.has(Place { x: 9, y: 10 }) and not seen.has(Place { x: 10, y: 10 })
   expect seen.has(Place { x: 5, y: 6 }) and not seen.any(place => place.y == 7)
+
+  pass = Place { x: 5, y: 7 }
+  land.grounds[pass.index()] = :saddle
+  expect visible_from(land, eye, 4).has(pass)
 }
