@@ -11,6 +11,7 @@ import ./relief { Relief }
 import ./sight
 import ./thermometer { Height, is_true_reading, max_slip }
 import ./verdict { Verdict }
+import ./walks
 import ./weather { Sky, Weather }
 
 pub const starting_fuel = 4
@@ -64,7 +65,8 @@ pub type Expedition {
     @land.deadwood.has(place) and @gathered.count(other => other == place) == 1
   }
 
-  // No two passes are level.
+  // The range is fair: there's a way from the Station to each pass, and no two passes are level.
+  claim every pass in @land.passes { walks.can_walk(@land.grounds, @land.station, pass) }
   claim @relief.parts_passes_by(1, @land)
 
   // Nothing that she does changes the mountains or the weather, or turns back the clock.

@@ -35,7 +35,13 @@ pub fn Place.toward(self, direction: Direction) -> Place? {
   place_at(@x + direction.dx, @y + direction.dy)
 }
 
-pub fn Place.neighbors(self) -> List<Place> { Direction.all.filter_map(way => @toward(way)) }
+pub fn Place.neighbors(self) -> List<Place> {
+  claim every other: Place {
+    result.has(other) == ((@x - other.x).abs() + (@y - other.y).abs() == 1)
+  }
+
+  Direction.all.filter_map(way => @toward(way))
+}
 
 pub fn Place.is_within(self, radius: Int, center: Place) -> Bool {
   (@x - center.x).pow(2) + (@y - center.y).pow(2) <= radius * (radius + 1)

@@ -2,8 +2,9 @@
 // the valleys, and a river along the south.
 import graph
 import random { Rng }
-import ./grid { Place, Row, columns, place_at, places, rows, square_count }
+import ./grid { Column, Index, Place, Row, columns, place_at, places, rows, square_count }
 import ./land { Ground, Land, pass_count, runs_west_to_east }
+import ./walks { can_walk, has_no_new_crag, is_enclosed, is_step }
 
 const deadwood_count = 16
 const grove_count = 22
@@ -17,6 +18,7 @@ const sides = [-1, 1]
 
 pub fn generate(edit rng: Rng) -> Land {
   claim runs_west_to_east(result.passes)
+  claim every pass in result.passes { can_walk(result.grounds, result.station, pass) }
 
   crest = wander(edit rng, 6, 8)
   river = wander(edit rng, rows - 3, rows - 1)
@@ -36,9 +38,33 @@ pub fn generate(edit rng: Rng) -> Land {
   raise_ridge(edit land)
   raise_spurs(edit land, edit rng)
   cut_river(edit land, river)
-  for pass in passes {
+  prove every x in 0..columns { can_walk(land.grounds, station, Place { x, y: river[x] }) } by {
+    along_river(land.grounds, river, station_x, x)
+  }
+
+  for number, pass in passes {
+    invariant every x in 0..columns { can_walk(land.grounds, station, Place { x, y: river[x] }) }
+    invariant every done in 0..number { can_walk(land.grounds, station, passes[done]) }
+
+    spec before = land.grounds
     land.grounds[pass.index()] = :saddle
-    for side in sides { cut_valley(edit land, edit rng, pass, side, river) }
+    for at, side in sides {
+      invariant has_no_new_crag(before, land.grounds) and land.ground(pass) is not :crag
+      invariant if at == 2 {
+        any x in 0..columns { can_walk(land.grounds, Place { x, y: river[x] }, pass) }
+      }
+
+      cut_valley(edit land, edit rng, pass, side, river)
+    }
+
+    proof walks.stays_open(before, land.grounds)
+    prove every x in 0..columns {
+      if can_walk(land.grounds, Place { x, y: river[x] }, pass) {
+        can_walk(land.grounds, station, pass)
+      }
+    } by {
+      walks.join(land.grounds, station, Place { x, y: river[x] }, pass)
+    }
   }
 
   fill_pockets(edit land)
@@ -49,9 +75,17 @@ pub fn generate(edit rng: Rng) -> Land {
 
 // A line across the map that moves by at most one row at a time.
 fn wander(edit rng: Rng, top: Row, bottom: Row) -> [Row; columns] {
+  require top <= bottom
+  claim every y in result { top <= y <= bottom }
+  claim every x in 1..columns { (result[x] - result[x - 1]).abs() <= 1 }
+
   var y = rng.between(top, bottom)
   var line: [Row; columns] = [top; columns]
   for x in 0..columns {
+    invariant top <= y <= bottom and (x == 0 or line[x - 1] == y)
+    invariant every row in line { top <= row <= bottom }
+    invariant every done in 1..x { (line[done] - line[done - 1]).abs() <= 1 }
+
     if rng.chance(0.45) { y = (y + rng.between(-1, 1)).clamp(top, bottom) }
     line[x] = y
   }
@@ -102,8 +136,41 @@ fn raise_spurs(edit land: Land, edit rng: Rng) {
   }
 }
 
+spec fn is_river_open(grounds: [Ground; square_count], river: [Row; columns], x: Column) -> Bool {
+  grounds[Place { x, y: river[x] }.index()] is not :crag
+    and (x == 0 or grounds[Place { x, y: river[x - 1] }.index()] is not :crag)
+}
+
+proof fn along_river(
+  grounds: [Ground; square_count],
+  river: [Row; columns],
+  from: Column,
+  to: Column,
+) {
+  require every x in 0..columns { is_river_open(grounds, river, x) }
+  require every x in 1..columns { (river[x] - river[x - 1]).abs() <= 1 }
+  claim can_walk(grounds, Place { x: from, y: river[from] }, Place { x: to, y: river[to] })
+  decreases (from - to).abs()
+
+  (start, end) = (Place { x: from, y: river[from] }, Place { x: to, y: river[to] })
+  if from == to {
+    walks.step_first(grounds, start, start, end)
+  } else {
+    x = if from < to { from + 1 } else { from - 1 }
+    bend = Place { x: max(from, x), y: river[min(from, x)] }
+    prove is_river_open(grounds, river, x) and is_river_open(grounds, river, from)
+    along_river(grounds, river, x, to)
+    walks.step_first(grounds, bend, Place { x, y: river[x] }, end)
+    walks.step_first(grounds, start, bend, end)
+  }
+}
+
 fn cut_river(edit land: Land, river: [Row; columns]) {
+  claim every x in 0..columns { is_river_open(land.grounds, river, x) }
+
   for x, y in river {
+    invariant every done in 0..x { is_river_open(land.grounds, river, done) }
+
     paint(edit land, x, y, :stream)
     if x > 0 { paint(edit land, x, river[x - 1], :stream) }
   }
@@ -113,13 +180,35 @@ fn cut_river(edit land: Land, river: [Row; columns]) {
 // only below the scree, so it never breaches the crest, and only on every other row, so its stream
 // stays one square wide.
 fn cut_valley(edit land: Land, edit rng: Rng, pass: Place, side: Int, river: [Row; columns]) {
+  claim has_no_new_crag(old land.grounds, land.grounds)
+  claim if side == 1 {
+    any x in 0..columns { can_walk(land.grounds, Place { x, y: river[x] }, pass) }
+  }
+
+  proved require land.ground(pass) is not :crag and pass.y < rows - 3
+  proved require every y in river { y >= rows - 3 }
+
   var x = pass.x, y = pass.y + side
+  proof if side == 1 { walks.step_first(land.grounds, Place { x, y }, pass, pass) }
   while y >= 0 and y < river[x] {
+    invariant has_no_new_crag(old land.grounds, land.grounds)
+    invariant if side == 1 {
+      0 <= y <= river[x] and can_walk(land.grounds, Place { x, y }, pass)
+    }
+
+    spec before = land.grounds
+    spec upstream = Place { x, y }
     distance = (y - pass.y).abs()
     paint(edit land, x, y, if distance < scree_line { :scree } else { :stream })
     if distance > scree_line and distance % 2 == 0 and y < river[x] - 2 {
       x = (x + rng.between(-1, 1)).clamp(0, columns - 1)
       paint(edit land, x, y, :stream)
+    }
+
+    proof if side == 1 {
+      walks.stays_open(before, land.grounds)
+      walks.step_first(land.grounds, Place { x, y }, upstream, pass)
+      walks.step_first(land.grounds, Place { x, y: y + 1 }, Place { x, y }, pass)
     }
 
     y += side
@@ -128,12 +217,44 @@ fn cut_valley(edit land: Land, edit rng: Rng, pass: Place, side: Int, river: [Ro
 
 // Turns any ground that she couldn't reach into crags, so that no fuel is out of reach.
 fn fill_pockets(edit land: Land) {
-  reached = graph.reachable([land.station.index()], index => {
-    open = places[index].neighbors().filter(place => land.ground(place) is not :crag)
-    open.map(place => place.index())
-  })
+  claim every goal: Place {
+    if can_walk(old land.grounds, land.station, goal) { can_walk(land.grounds, land.station, goal) }
+  }
+
+  reached = graph.reachable([land.station.index()], index => steps_from(land, index))
+
+  spec inside = SpecSet.of(reached.keys())
+  prove is_enclosed(land.grounds, inside) by {
+    prove every from: Place {
+      every to: Place {
+        if reached.has(from.index()) and is_step(land.grounds, from, to) { reached.has(to.index()) }
+      }
+    }
+  }
 
   for place in places {
+    invariant every at in 0..square_count {
+      if reached.has(at) { land.grounds[at] == (old land.grounds)[at] }
+    }
+
     if not reached.has(place.index()) { land.grounds[place.index()] = :crag }
   }
+
+  prove every goal: Place {
+    if can_walk(old land.grounds, land.station, goal) { can_walk(land.grounds, land.station, goal) }
+  } by {
+    walks.stays_open_inside(old land.grounds, land.grounds, inside, land.station, goal)
+  }
+}
+
+fn steps_from(land: Land, index: Index) -> List<Index> {
+  claim every from: Place {
+    every to: Place {
+      if from.index() == index and is_step(land.grounds, from, to) { result.has(to.index()) }
+    }
+  }
+
+  prove places[index].index() == index
+  open = places[index].neighbors().filter(place => land.ground(place) is not :crag)
+  open.map(place => place.index())
 }
