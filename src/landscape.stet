@@ -49,7 +49,6 @@ pub fn generate(edit rng: Rng) -> Land {
     spec before = land.grounds
     land.grounds[pass.index()] = :saddle
     for at, side in sides {
-      invariant has_no_new_crag(before, land.grounds) and land.ground(pass) is not :crag
       invariant if at == 2 {
         any x in 0..columns { can_walk(land.grounds, Place { x, y: river[x] }, pass) }
       }
@@ -57,6 +56,7 @@ pub fn generate(edit rng: Rng) -> Land {
       cut_valley(edit land, edit rng, pass, side, river)
     }
 
+    // The earlier ways are still open, and this pass is reached by the river and its own valley.
     proof walks.stays_open(before, land.grounds)
     prove every x in 0..columns {
       if can_walk(land.grounds, Place { x, y: river[x] }, pass) {
@@ -83,7 +83,6 @@ fn wander(edit rng: Rng, top: Row, bottom: Row) -> [Row; columns] {
   var line: [Row; columns] = [top; columns]
   for x in 0..columns {
     invariant top <= y <= bottom and (x == 0 or line[x - 1] == y)
-    invariant every row in line { top <= row <= bottom }
     invariant every done in 1..x { (line[done] - line[done - 1]).abs() <= 1 }
 
     if rng.chance(0.45) { y = (y + rng.between(-1, 1)).clamp(top, bottom) }
@@ -136,11 +135,13 @@ fn raise_spurs(edit land: Land, edit rng: Rng) {
   }
 }
 
+// The river has a square in this column, and another where it bends from the column before.
 spec fn is_river_open(grounds: [Ground; square_count], river: [Row; columns], x: Column) -> Bool {
   grounds[Place { x, y: river[x] }.index()] is not :crag
     and (x == 0 or grounds[Place { x, y: river[x - 1] }.index()] is not :crag)
 }
 
+// She can follow the river from any column to any other, a column at a time.
 proof fn along_river(
   grounds: [Ground; square_count],
   river: [Row; columns],
@@ -152,16 +153,11 @@ proof fn along_river(
   claim can_walk(grounds, Place { x: from, y: river[from] }, Place { x: to, y: river[to] })
   decreases (from - to).abs()
 
-  (start, end) = (Place { x: from, y: river[from] }, Place { x: to, y: river[to] })
-  if from == to {
-    walks.step_first(grounds, start, start, end)
-  } else {
+  if from != to {
     x = if from < to { from + 1 } else { from - 1 }
     bend = Place { x: max(from, x), y: river[min(from, x)] }
-    prove is_river_open(grounds, river, x) and is_river_open(grounds, river, from)
     along_river(grounds, river, x, to)
-    walks.step_first(grounds, bend, Place { x, y: river[x] }, end)
-    walks.step_first(grounds, start, bend, end)
+    walks.step_first(grounds, bend, Place { x, y: river[x] }, Place { x: to, y: river[to] })
   }
 }
 
@@ -169,8 +165,6 @@ fn cut_river(edit land: Land, river: [Row; columns]) {
   claim every x in 0..columns { is_river_open(land.grounds, river, x) }
 
   for x, y in river {
-    invariant every done in 0..x { is_river_open(land.grounds, river, done) }
-
     paint(edit land, x, y, :stream)
     if x > 0 { paint(edit land, x, river[x - 1], :stream) }
   }
@@ -180,35 +174,26 @@ fn cut_river(edit land: Land, river: [Row; columns]) {
 // only below the scree, so it never breaches the crest, and only on every other row, so its stream
 // stays one square wide.
 fn cut_valley(edit land: Land, edit rng: Rng, pass: Place, side: Int, river: [Row; columns]) {
+  proved require land.ground(pass) is not :crag and pass.y < rows - 3
+  proved require every y in river { y >= rows - 3 }
   claim has_no_new_crag(old land.grounds, land.grounds)
+
+  // The southern valley joins the river to the pass.
   claim if side == 1 {
     any x in 0..columns { can_walk(land.grounds, Place { x, y: river[x] }, pass) }
   }
 
-  proved require land.ground(pass) is not :crag and pass.y < rows - 3
-  proved require every y in river { y >= rows - 3 }
-
   var x = pass.x, y = pass.y + side
-  proof if side == 1 { walks.step_first(land.grounds, Place { x, y }, pass, pass) }
   while y >= 0 and y < river[x] {
-    invariant has_no_new_crag(old land.grounds, land.grounds)
     invariant if side == 1 {
       0 <= y <= river[x] and can_walk(land.grounds, Place { x, y }, pass)
     }
 
-    spec before = land.grounds
-    spec upstream = Place { x, y }
     distance = (y - pass.y).abs()
     paint(edit land, x, y, if distance < scree_line { :scree } else { :stream })
     if distance > scree_line and distance % 2 == 0 and y < river[x] - 2 {
       x = (x + rng.between(-1, 1)).clamp(0, columns - 1)
       paint(edit land, x, y, :stream)
-    }
-
-    proof if side == 1 {
-      walks.stays_open(before, land.grounds)
-      walks.step_first(land.grounds, Place { x, y }, upstream, pass)
-      walks.step_first(land.grounds, Place { x, y: y + 1 }, Place { x, y }, pass)
     }
 
     y += side

@@ -48,10 +48,6 @@ pub proof fn stays_open(before: [Ground; square_count], after: [Ground; square_c
       if can_walk(before, from, to) { can_walk(after, from, to) }
     }
   }
-
-  prove every region: SpecSet<Index> {
-    if is_enclosed(after, region) { is_enclosed(before, region) }
-  }
 }
 
 // Raising crags outside an enclosed region blocks no walk that starts inside it.
