@@ -1,6 +1,7 @@
 // Plays at random, and checks the rules from the player's side after every key.
 import ./field_page
 import ./page
+import ./surveyors
 import ./view
 
 table Move   | keys: Str {
@@ -77,4 +78,17 @@ test "`a` does nothing until the verdict, and then starts the next range" {
   expect app.trip.seed == seed and app.trip.readings.size == 1
   for char in "ats\rnana".chars { press_and_check(edit app, char) }
   expect view.current_page(app).text() == first_map(seed +% 1)
+}
+
+test "the stake page opens on her favorite, and each digit chooses its own pass" {
+  var app = playing(surveyors.shrewd_survey(1))
+  app.press(:char('s'))
+  expect app.page == :stake(:wind)
+  app = playing(surveyors.shrewd_survey(2))
+  app.press(:char('s'))
+  expect app.page == :stake(:raven)
+
+  pass = each(Pass.all)
+  for char in "3{Int(pass) + 1}\r".chars { press_and_check(edit app, char) }
+  expect app.trip.staked == pass
 }

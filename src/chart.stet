@@ -122,3 +122,12 @@ test "a rising curve runs from the bottom left to the top right" {
     and rows[0].trim_end().char_count() == margin + plot_columns
   expect rows[7].starts_with(" +40 m┤⠒") and rows[8].starts_with("      └┴Day 1─")
 }
+
+test "the shading reaches as far as the doubt, above and below the curve" {
+  curve = Curve { metres: List.filled_by(31, hour => 10 * hour), color: :cyan }
+  (scale, doubts) = (Scale([curve]), List.filled(31, 50))
+
+  // Each row is about 36 m, down from 320 m, and the curve is at 180 m in the middle column.
+  shaded = List.filled_by(plot_rows, row => is_shaded(scale, curve, doubts, 35, row))
+  expect shaded == [false, false, true, true, true, true, false, false]
+}

@@ -259,6 +259,8 @@ pub fn Expedition.verdict(self) -> Verdict? {
 // The Station was levelled from the coast before she came.
 pub fn Expedition.notebook(self) -> Notebook {
   claim result.readings == @readings
+  claim result.benchmark.place == @land.station
+  claim result.benchmark.height == @relief.heights[@land.station.index()]
 
   Notebook(@readings, Benchmark { place: @land.station, height: @relief.height(@land.station) })
 }

@@ -19,6 +19,15 @@ test "q and then y quits, and the terminal is put back" {
   expect Stdout.out.contains("The water boils")
 }
 
+test "it plays the range that was asked for" {
+  run_as_written()
+  range = each("2", "1000")
+  Env.arguments = [range]
+  Stdin.after(1s, " ")
+  Stdin.after(2s, "qy")
+  expect main() == 0 and Stdout.out.contains("Range {range}")
+}
+
 test "Ctrl-C isn't a success" {
   run_as_written()
   Stdin.after(1s, "\x03")

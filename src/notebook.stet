@@ -37,7 +37,7 @@ pub type Notebook {
 
 pub fn Notebook.new(readings: [Reading], benchmark: Benchmark) -> Notebook {
   // Correcting leaves the originals as they were.
-  claim result.readings == readings
+  claim result.readings == readings and result.benchmark == benchmark
 
   var notebook = Notebook { readings, benchmark }
   for now, entry in readings {

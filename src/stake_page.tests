@@ -71,6 +71,15 @@ test "each figure, bar and color follows from the notebook, whichever pass is ch
   }
 }
 
+test "a lead is only called clear if no doubt is over 100 m" {
+  (seed, widest) = each((5211, 100), (5949, 101))
+  trip = surveyors.shrewd_survey(seed)
+  choice = surveyors.favorite(trip)
+  expect standings.rivals(trip, choice).is_empty()
+  expect Pass.all.filter_map(pass => standings.rise(trip, choice, pass)?.doubt).max() == widest
+  expect advice(trip, choice).contains("clearly") == (widest == 100)
+}
+
 test "a lower pass has a minus sign and a bar to the left" {
   screen = draw(surveyors.shrewd_survey(2), :ibex).text()
   expect Pass.all.map(pass => Text(screen.lines()[row_of(pass)])) == [

@@ -21,6 +21,8 @@ pub fn show(edit app: App) {
   })
 
   ui.canvas((edit frame) => {
+    claim App.press.calls.size == 0
+
     if frame.columns < page.columns or frame.rows < page.rows {
       frame.put(0, 0, "Enlarge the window", page.plain)
       frame.put(0, 1, "to {page.columns} by {page.rows}.", page.plain)
