@@ -110,6 +110,7 @@ pub spec fn Expedition.is_start_of(self, seed: Int) -> Bool {
 
 pub fn Expedition.new(seed: Int) -> Expedition {
   claim result.is_start_of(seed)
+  claim result.relief.parts_passes_by(15, result.land)
 
   var rng = random.new(seed)
   land = landscape.generate(edit rng)
