@@ -22,19 +22,35 @@ It needs a UTF-8 terminal of at least 80 by 24.
 A figure such as `2414 ±12` covers the truth about 19 times in 20. Two passes can be compared closely even while both their heights are in doubt, so look at the differences under `s`. Boiling once on each pass wins about half of all games, and going back to the closest rivals wins about nine in ten.
 
 ## What's proved
-- Every reading is within 0.02 °C of the boiling point for its place's true height and its hour's pressure, and nothing that you do changes the heights or the weather.
-- A boiling burns exactly one bundle and adds exactly one reading, for where and when you lit the fire. It's only refused if you have no fuel, the time is up or you have staked, and then it changes nothing.
-- You only have the fuel that you set out with or gathered, and no deadwood is gathered twice.
-- No action changes or removes a reading, and the notebook holds the same readings.
-- The same readings and the same Station always get the same corrections, whatever the true heights and weather are.
-- There's no verdict until you stake, and staking is final. The verdict counts you right exactly when no pass is lower than yours.
+- Every reading is within 0.02 °C of the boiling point for its place's true height and its hour's pressure, and nothing that you do in a survey changes the heights or the weather.
+- `b` on the map burns exactly one bundle and adds exactly one reading, for where and when you lit the fire. It's only refused if you have no fuel, the time is up or you have staked. No other key takes a reading or uses fuel.
+- You only have the 4 bundles that you set out with and those that you gathered, 5 at most, and no deadwood is gathered twice.
+- No key changes or removes a reading, and the notebook holds the same readings. A survey is only replaced by `a` after its verdict, and then by a fresh one in the next range.
+- The same readings and the same Station always get the same corrections, whatever the true heights and weather are. The notebook has the Station's true height.
+- Only Enter on the stake page stakes, on the pass that's chosen there. There's no verdict until then, and staking is final.
+- In every range there's a way from the Station to each pass that crosses no crags, and any two passes differ in height by at least 15 m. So just one is the lowest, and the verdict counts you right exactly when you named it.
+- A miss by up to 30 m is a near miss. The right pass makes your name exactly when the notebook put every other above it by more than the doubt.
+- A step, a gathering, a boiling and a rest are allowed just when NOTES.md says, and take as long as it says.
+
+The compiler also checks that only the app can boil, stake or make a range, that no key's handler can read a verdict, and that a page can't press a key. So no page or message can peek at the truth by way of a copy of the survey.
+
+The proofs start at `App.press`, which an event from the terminal calls at most once. They stop at the survey, the verdict and the reputation, and say nothing about the words and figures that are drawn. They say what the notebook's figures depend on, and not that they're right. They assume the claims of Stet's libraries, and don't rule out a panic: indexes and the ranges of numbers are checked at run time.
 
 ## What's only tested
-- That the corrections are good and their doubts honest, and that returning to camps pays. Scripted surveyors play whole games for this.
-- That every pass and bundle can be reached, and that just one pass is the lowest.
-- The keys, the routes, and all that the pages show, including that they give nothing away before you stake.
+- That nothing on the screen gives the truth away before you stake. The same keys are pressed in pairs of ranges whose heights and pressures differ but whose readings agree, and every screen has to match.
+- That the corrections and doubts are right. They agree to the metre with a model that works them out another way, from the same assumptions about the weather.
+- That returning to camps pays, and that the doubts are neither too narrow nor too wide. Scripted surveyors play whole games for this.
+- How far you can trust the stake page when it says that every other pass is "clearly above" yours. It can be wrong.
+- That a range has 16 bundles, all within reach, and that each pass is at most 28 m above the next lower one.
+- Which key walks which way or opens which page, what you can see, the routes, and the figures, bars and charts on the pages.
 
-Indexes and the ranges of numbers are checked at run time.
+The tests play a few hundred ranges. These figures were measured once, on the first 3,000 ranges, and the last column on the first 10,000.
+
+| A surveyor who | Wins | Differences within their doubt | Heights within theirs | "Clearly above" was wrong |
+|-|-|-|-|-|
+| never goes back | 47% | 93% | 96% | never said |
+| returns to the foot of each pass | 81% | 97% | nearly all | 1 time in 1,444 |
+| returns to the closest rivals | 93% | 98% | nearly all | 0 times in 4,602 |
 
 ## Where things are in src/
 | Files | What they have |
@@ -42,7 +58,10 @@ Indexes and the ranges of numbers are checked at run time.
 | expedition | One survey, its actions and most of the claims. It keeps the truth private |
 | thermometer, weather, calendar | The physics, and time |
 | grid, land, landscape, relief, sight | The range: its map, how it's made, its heights and what can be seen |
+| walks | What it means that a place can be reached, for the proofs |
 | reading, notebook, standings, verdict | Readings, their corrections, how the passes compare, and who was right |
 | routes, travel | The quickest ways to known places |
 | main, app, view, narration | The terminal, the keys and the messages |
 | page, *_page, map_view, chart | Drawing |
+
+Most tests are beside their modules. secrecy, notebook_model, fairness and advice are tests of the whole game, and surveyors has the scripted players.
