@@ -40,6 +40,13 @@ test "a small terminal asks for more room" {
   expect render(edit app, "", each((79, 24), (80, 23), (20, 2))).contains("to 80 by 24.")
 }
 
+test "she can't burn fuel or stake behind the request for more room" {
+  var app = App(1)
+  _ = render(edit app, " ")
+  expect render(edit app, "bbs\r", (60, 20)).contains("Enlarge the window")
+  expect app.trip.fuel == 4 and app.trip.staked is none
+}
+
 test "the notebook keeps each original beside its correction" {
   expect screen_after("n").contains("The pages are blank.")
   first = "Day 1 06:00  Station     Clear     96.22 °C    1134 m     -74  1208 ±0"
