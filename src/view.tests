@@ -47,6 +47,32 @@ test "she can't burn fuel or stake behind the request for more room" {
   expect app.trip.fuel == 4 and app.trip.staked is none
 }
 
+// Windows on both sides of the smallest that will do.
+type Width = Int where 78 <= it <= 82
+type Height = Int where 22 <= it <= 26
+
+const game_keys = "bgrtns?qyahjkl2\r"
+
+test "a key counts just when she can see the game, however the window changes" (
+  steps: List<(Width, Height, u8)>,
+) {
+  var app = App(1), watched = App(1), session = ui.Session.new((80, 24))
+  for (columns, rows, choice) in steps.first_items(30) {
+    if watched.has_quit { break }
+
+    // The key comes straight after the resize, before anything is drawn.
+    key = game_keys[choice % game_keys.size..][..1]
+    session.resize((columns, rows))
+    session.send_keys(key)
+    frame = session.render((edit provider) => with ui.View = edit provider { show(edit app) })
+    is_visible = not frame.text().contains("Enlarge the window")
+    expect is_visible == (columns >= 80 and rows >= 24)
+    if is_visible { _ = render(edit watched, key) }
+    expect current_page(app).text() == current_page(watched).text()
+    expect app.trip.readings == watched.trip.readings and app.has_quit == watched.has_quit
+  }
+}
+
 test "the notebook keeps each original beside its correction" {
   expect screen_after("n").contains("The pages are blank.")
   first = "Day 1 06:00  Station     Clear     96.22 °C    1134 m     -74  1208 ±0"
