@@ -29,4 +29,4 @@
 - The stake page says that every other pass is "clearly above" hers only if each lead is larger than its doubt, and no doubt is over 100 m. With a wider one, it warns that the weather could have made the lead.
 - The right pass makes her name if the notebook put every other pass above it by more than the doubt, and otherwise she was merely right. A miss by up to 30 m is a near miss, and a larger one ruins her.
 - After a verdict, the next range is the one with the next number.
-- Ctrl-C quits without asking. A window smaller than 80 by 24 shows only a request to enlarge it.
+- Ctrl-C quits without asking. A window smaller than 80 by 24 shows only a request to enlarge it, and ignores the game's keys.

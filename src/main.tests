@@ -28,8 +28,9 @@ test "it plays the range that was asked for" {
   expect main() == 0 and Stdout.out.contains("Range {range}")
 }
 
-test "Ctrl-C isn't a success" {
+test "Ctrl-C quits, even in a window that's too small, and isn't a success" {
   run_as_written()
+  Terminal.columns = each(80, 60)
   Stdin.after(1s, "\x03")
   expect main() == 130
 }

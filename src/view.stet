@@ -10,7 +10,22 @@ import ./stake_page
 import ./travel_page
 import ./verdict_page
 
+// She can only play what she can see, so a window that's too small takes no keys.
 pub fn show(edit app: App) {
+  ui.with_size((columns, rows) => {
+    if columns < page.columns or rows < page.rows { ask_for_room() } else { play(edit app) }
+  })
+}
+
+fn ask_for_room() {
+  ui.canvas((edit frame) => {
+    frame.put(0, 0, "Enlarge the window", page.plain)
+    frame.put(0, 1, "to {page.columns} by {page.rows}.", page.plain)
+    frame.put(0, 2, "Ctrl-C quits.", page.faint)
+  })
+}
+
+fn play(edit app: App) {
   ui.on_event(event => {
     claim App.press.calls.size <= 1
 
@@ -23,14 +38,8 @@ pub fn show(edit app: App) {
   ui.canvas((edit frame) => {
     claim App.press.calls.size == 0
 
-    if frame.columns < page.columns or frame.rows < page.rows {
-      frame.put(0, 0, "Enlarge the window", page.plain)
-      frame.put(0, 1, "to {page.columns} by {page.rows}.", page.plain)
-      frame.put(0, 2, "Ctrl-C quits.", page.faint)
-    } else {
-      left = (frame.columns - page.columns) / 2
-      frame.put_frame(left, (frame.rows - page.rows) / 2, current_page(app))
-    }
+    left = (frame.columns - page.columns) / 2
+    frame.put_frame(left, (frame.rows - page.rows) / 2, current_page(app))
   })
 }
 
