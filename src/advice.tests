@@ -1,5 +1,9 @@
-// Measures how often the stake page is wrong when it says that a pass is clearly the lowest.
-import ./expedition { Expedition, truth_of }
+// Checks that the player can rely on what she's told, such as that a pass is clearly the lowest.
+import extra/tui { Frame }
+import ./calendar
+import ./expedition { Expedition, moved_to, truth_of }
+import ./field_page
+import ./narration
 import ./stake_page
 import ./standings
 import ./surveyors { favorite, hasty_survey, methodical_survey, shrewd_survey }
@@ -45,4 +49,45 @@ test "in range 1000, the weather puts every other pass above one that isn't the 
   expect standings.rivals(trip, :notch).is_empty() and truth_of(trip).lowest == :wind
   screen = stake_page.draw(trip, :notch).text()
   expect not screen.contains("clearly") and screen.contains("the weather alone could")
+}
+
+// What's on the screen, without its line breaks.
+fn words_on(frame: Frame) -> Text { frame.text().words().map(word => Text(word)).join(" ") }
+
+// Tries a rest on a copy.
+fn has_time_after_rest(trip: Expedition) -> Bool {
+  var rested = copy trip
+  rested.rest() catch _ { return false }
+  not rested.is_over()
+}
+
+fn expect_timely_message(trip: Expedition, message: Str) {
+  screen = words_on(field_page.draw(trip, message))
+  has_time = has_time_after_rest(trip)
+  expect has_time or not (screen.contains("before and after") or screen.contains("again later"))
+  expect screen.contains("ends the survey.") == (not has_time and not trip.is_over())
+}
+
+test "she's only told to do what there's time for, and is warned before she sleeps it away" {
+  set_time_limit(120s)
+  start = Expedition(1)
+  var trip = moved_to(start, start.land.place_of(:wind))
+  for _ in 0..each(1..4) { _ = trip.boil() }
+  loop {
+    has_time = has_time_after_rest(trip)
+    here = narration.surroundings(trip)
+    expect_timely_message(trip, "You rest for 1 h. {here}")
+    expect here.contains("before and after") == (has_time and calendar.is_dark(trip.time))
+    expect words_on(stake_page.draw(trip, :wind)).contains("then the other") == has_time
+    if trip.is_over() { break }
+
+    // A return, the Station and a new camp each have their own message.
+    for place in [trip.place, trip.land.station, trip.land.deadwood[0]] {
+      var boiled = moved_to(trip, place)
+      entry = boiled.boil()
+      expect_timely_message(boiled, narration.boiling(boiled, entry))
+    }
+
+    trip.rest()
+  }
 }
