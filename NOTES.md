@@ -20,7 +20,7 @@
 - Boiling and gathering each take 30 minutes. A reading has the pressure of the hour in which the fire was lit.
 - A step takes 10 minutes along a stream, 15 in a meadow, 20 in a forest, and 30 on scree or a pass. Crags can't be climbed.
 - From 20:00 to 06:00 she can boil, but not walk or gather, and resting sleeps until dawn. Nightfall stops a journey where it is.
-- At 06:00 after the fifth day she can only read her notebook and stake.
+- At 06:00 after the fifth day she can only read her notebook and stake. From dusk on the fifth day, she's warned that sleeping ends the survey, and is no longer told to come back or to boil in the morning.
 - The pressure is the same all over the range. The sky hints at it, and sets how far she sees. The notebook records the sky and doesn't use it.
 - Crags hide the ground behind them, but not other crags or passes. Travel only crosses ground that she has seen.
 - Each pass is 15 to 28 m above the next lower one. Nothing on the map hints at their order.

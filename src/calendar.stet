@@ -20,6 +20,9 @@ pub fn day_of(time: Minute) -> Int { time / minutes_per_day + 1 }
 
 pub fn is_dark(time: Minute) -> Bool { not (dawn <= time % minutes_per_day < dusk) }
 
+// After the last dusk she can't walk again, and sleeping takes her to the deadline.
+pub fn is_past_last_dusk(time: Minute) -> Bool { time >= (days - 1) * minutes_per_day + dusk }
+
 pub fn next_dawn(time: Minute) -> Minute {
   require time < deadline
   claim time < result <= deadline

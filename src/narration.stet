@@ -41,6 +41,8 @@ pub fn duration(minutes: Int) -> Text {
   if minutes % 60 == 0 { "{minutes / 60} h" } else { "{minutes / 60} h {minutes % 60} min" }
 }
 
+const last_night_warning = "Sleeping (r) now ends the survey."
+
 // What's worth saying about where she stands, if anything.
 pub fn surroundings(trip: Expedition) -> Text {
   if trip.is_over() { return expedition.Refusal.too_late.message }
@@ -57,7 +59,9 @@ pub fn surroundings(trip: Expedition) -> Text {
   }
 
   if trip.has_deadwood(trip.place) { notes.push("There's a bundle of deadwood here (g).") }
-  if calendar.is_dark(trip.time) {
+  if calendar.is_past_last_dusk(trip.time) {
+    notes.push("Your last night has fallen. {last_night_warning}")
+  } else if calendar.is_dark(trip.time) {
     notes.push(
       "Night has fallen: sleep until dawn (r). Boiling before and after measures the night's drift."
     )
@@ -68,7 +72,8 @@ pub fn surroundings(trip: Expedition) -> Text {
 
 // Describes the latest reading, which is `entry`.
 pub fn boiling(trip: Expedition, entry: Reading) -> Text {
-  "The water boils at {degrees(entry.temperature)} °C ±{degrees(stated_error)}, which reads as {entry.raw_height()} m. {lesson(trip, entry)}"
+  report = "The water boils at {degrees(entry.temperature)} °C ±{degrees(stated_error)}, which reads as {entry.raw_height()} m. {lesson(trip, entry)}"
+  if calendar.is_past_last_dusk(trip.time) { "{report} {last_night_warning}" } else { report }
 }
 
 fn lesson(trip: Expedition, entry: Reading) -> Text {
@@ -85,6 +90,7 @@ fn lesson(trip: Expedition, entry: Reading) -> Text {
     return "That's {change} {duration(entry.time - before.time)} ago. The ground hasn't moved, so the notebook (n) has a new measure of the drift."
   }
 
+  if calendar.is_past_last_dusk(trip.time) { return "Some of that may be weather." }
   "Some of that may be weather. Boil at {place_name(trip, entry.place)} again later to see how it has drifted."
 }
 

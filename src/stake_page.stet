@@ -1,5 +1,6 @@
 // Compares the passes, and asks which one she'll recommend.
 import extra/tui { Frame, Style }
+import ./calendar
 import ./expedition { Expedition }
 import ./land { Pass }
 import ./notebook { Estimate }
@@ -13,9 +14,6 @@ const axis_left = 38
 const zero_column = 52
 const axis_right = 78
 const metres_per_column = 6
-
-const how_to_compare =
-  "To compare two passes closely, boil on one, then the other, then the first again."
 
 pub fn draw(trip: Expedition, choice: Pass) -> Frame {
   var frame = page.new("Stake your reputation", "")
@@ -109,9 +107,17 @@ fn advice(trip: Expedition, choice: Pass) -> Text {
       return "Your readings put every other pass clearly above {choice.title}."
     }
 
-    return "Your readings put every other pass above {choice.title}, but with doubts this wide the weather alone could have done that. {how_to_compare}"
+    return "Your readings put every other pass above {choice.title}, but with doubts this wide the weather alone could have done that. {next_step(trip)}"
   }
 
   names = rivals.map(pass => Text(pass.title)).join(", ")
-  "Your readings haven't ruled out: {names}. {how_to_compare}"
+  "Your readings haven't ruled out: {names}. {next_step(trip)}"
+}
+
+fn next_step(trip: Expedition) -> Text {
+  if calendar.is_past_last_dusk(trip.time) {
+    return "There's no time left to walk to another pass."
+  }
+
+  "To compare two passes closely, boil on one, then the other, then the first again."
 }
