@@ -82,6 +82,12 @@ test "the notebook keeps each original beside its correction" {
   expect screen_after("bnn") == screen_after("b")
 }
 
+test "a second boiling in the same hour isn't called a measure of the drift" {
+  expect screen_after("lbbn").contains("06:10") and screen_after("lbbn").contains("06:40")
+  expect not screen_after("lbb").contains("measure of the drift")
+  expect screen_after("lbbn").contains("2 readings, with 0 measures of the drift.")
+}
+
 test "travel walks back to a camp, as the arrows would" {
   expect screen_after("lblltjj").contains("You would arrive at 07:20.")
   expect screen_after("lblltjj\r") == screen_after("lbllhh")
