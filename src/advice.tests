@@ -3,7 +3,11 @@ import extra/tui { Frame }
 import ./calendar
 import ./expedition { Expedition, moved_to, truth_of }
 import ./field_page
+import ./grid
 import ./narration
+import ./notebook { Notebook }
+import ./notebook_page
+import ./reading { Reading }
 import ./stake_page
 import ./standings
 import ./surveyors { favorite, hasty_survey, methodical_survey, shrewd_survey }
@@ -89,5 +93,37 @@ test "she's only told to do what there's time for, and is warned before she slee
     }
 
     trip.rest()
+  }
+}
+
+// Whether this reading, with only the one before it there, makes the drift any surer.
+fn narrows_drift(trip: Expedition, before: Reading, entry: Reading) -> Bool {
+  known = trip.notebook().benchmark
+  doubts = [Notebook([before], known), Notebook([before, entry], known)].map(notebook => {
+    notebook.drift_between(before.hour(), entry.hour()).doubt
+  })
+
+  doubts[1] < doubts[0]
+}
+
+type Pause = at_once | stroll | rest
+
+test "a return is called a measure of the drift just when it is one" (pauses: List<Pause>) {
+  var trip = Expedition(1), measures = 0
+  trip.walk(:east)
+  var before = trip.boil()
+  for pause in pauses.first_items(3) {
+    match pause {
+      :at_once => {}
+      :stroll => for way in [grid.Direction.east, :west] { trip.walk(way) }
+      :rest => trip.rest()
+    }
+
+    entry = trip.boil()
+    is_measure = narrows_drift(trip, before, entry)
+    if is_measure { measures += 1 }
+    expect narration.boiling(trip, entry).contains("measure of the drift") == is_measure
+    expect notebook_page.draw(trip, 0).text().contains("with {measures} measure")
+    before = entry
   }
 }
