@@ -17,7 +17,7 @@
 
 ## Other rules that a player would notice
 - She sets out at 06:00 with 4 bundles, and her pack holds 5. A range has 16 more, in its forests, and they don't grow back.
-- Boiling and gathering each take 30 minutes. A reading has the pressure of the hour in which the fire was lit.
+- Boiling and gathering each take 30 minutes. A reading has the pressure of the hour in which the fire was lit. So a second boiling at a camp in the same hour is averaged with the first, and isn't called a measure of the drift.
 - A step takes 10 minutes along a stream, 15 in a meadow, 20 in a forest, and 30 on scree or a pass. Crags can't be climbed.
 - From 20:00 to 06:00 she can boil, but not walk or gather, and resting sleeps until dawn. Nightfall stops a journey where it is.
 - At 06:00 after the fifth day she can only read her notebook and stake. From dusk on the fifth day, she's warned that sleeping ends the survey, and is no longer told to come back or to boil in the morning.

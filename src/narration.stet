@@ -87,7 +87,13 @@ fn lesson(trip: Expedition, entry: Reading) -> Text {
   if earlier is some(before) {
     change =
       shift(entry.raw_height() - before.raw_height(), "higher than", "lower than", "the same as")
-    return "That's {change} {duration(entry.time - before.time)} ago. The ground hasn't moved, so the notebook (n) has a new measure of the drift."
+    meaning = if before.hour() == entry.hour() {
+      "The weather holds within the hour, so this only checks the thermometer."
+    } else {
+      "The ground hasn't moved, so the notebook (n) has a new measure of the drift."
+    }
+
+    return "That's {change} {duration(entry.time - before.time)} ago. {meaning}"
   }
 
   if calendar.is_past_last_dusk(trip.time) { return "Some of that may be weather." }

@@ -52,7 +52,10 @@ pub fn Notebook.new(readings: [Reading], benchmark: Benchmark) -> Notebook {
   notebook
 }
 
-pub fn Notebook.tie_count(self) -> Size { @ties.size }
+// A tie between two readings of one hour only measures the thermometer, so it isn't counted.
+pub fn Notebook.drift_measure_count(self) -> Size {
+  @ties.count(tie => not (tie.terms is [from, to] and from.hour == to.hour))
+}
 
 pub fn Notebook.drift(self, hour: Hour) -> Estimate { @estimate([Term { sign: 1.0, hour }]) }
 

@@ -30,7 +30,7 @@ test "a place where she never boiled has no height" {
 
 test "with no tie, nothing is corrected" {
   notebook = notebook_of([(west, 8, 2400), (east, 14, 2430)])
-  expect notebook.tie_count() == 0 and notebook.drift(11).metres == 0
+  expect notebook.drift_measure_count() == 0 and notebook.drift(11).metres == 0
   expect notebook.height(west)?.metres == 2400 and notebook.rise(west, east)?.metres == 30
 }
 

@@ -71,9 +71,9 @@ fn draw_table(edit frame: Frame, trip: Expedition, notebook: Notebook, selected:
     )
   }
 
-  returns = notebook.tie_count().with_noun("measure", "measures")
-  summary = "{trip.readings.size.with_noun("reading", "readings")}, with {returns} of the drift."
-  frame.put(1, page.rows - 2, "{summary} Each return to a camp adds one.", faint)
+  measures = notebook.drift_measure_count().with_noun("measure", "measures")
+  summary = "{trip.readings.size.with_noun("reading", "readings")}, with {measures} of the drift."
+  frame.put(1, page.rows - 2, "{summary} A return in a later hour adds one.", faint)
 }
 
 fn table_line(trip: Expedition, notebook: Notebook, entry: Reading) -> Text {
