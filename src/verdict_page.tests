@@ -1,3 +1,4 @@
+import ./stake_page
 import ./surveyors
 
 fn reputations(survey: Expedition) -> List<Reputation> {
@@ -61,4 +62,12 @@ test "the chart shows 9 m of false height for each hPa that was missing, over he
   ]
 
   expect draw(trip, verdict).runs()[14..14 + chart.height] == chart.draw(curves, []).runs()
+}
+
+test "a lead that the weather alone could have made isn't called beyond doubt" {
+  var trip = surveyors.hasty_survey(2)
+  expect stake_page.draw(trip, :raven).text().contains("the weather alone could")
+  trip.stake(:raven)
+  screen = draw(trip, trip.verdict() else panic("she has staked")).text()
+  expect screen.contains("You were right.") and not screen.contains("beyond doubt")
 }
