@@ -11,18 +11,25 @@ import ./reading { Reading }
 import ./stake_page
 import ./standings
 import ./surveyors { favorite, hasty_survey, methodical_survey, shrewd_survey }
+import ./verdict_page
 
 data Tally { given: Int = 0, wrong: Int = 0 }
 
 fn tally(ranges: Int, survey: fn(Int) -> Expedition) -> Tally {
   var advice = Tally {}
   for seed in 0..ranges {
-    trip = survey(seed)
+    var trip = survey(seed)
     choice = favorite(trip)
-    if stake_page.draw(trip, choice).text().contains("every other pass clearly above") {
-      advice.given += 1
-      if truth_of(trip).lowest != choice { advice.wrong += 1 }
-    }
+    is_clear = stake_page.draw(trip, choice).text().contains("every other pass clearly above")
+    is_right = truth_of(trip).lowest == choice
+    if is_clear { advice.given += 1 }
+    if is_clear and not is_right { advice.wrong += 1 }
+
+    // The verdict is never surer of her notebook than the stake page was, or less sure.
+    trip.stake(choice)
+    report = words_on(verdict_page.draw(trip, trip.verdict() else panic("she has staked")))
+    expect report.contains("Your name is made.") == (is_clear and is_right)
+    expect report.contains("beyond doubt") == (is_clear and is_right)
   }
 
   advice

@@ -28,6 +28,13 @@ pub spec fn is_ruled_out(trip: Expedition, choice: Pass, pass: Pass) -> Bool {
     and lead.metres - lead.doubt > 0
 }
 
+// It does so with a doubt that's narrow enough to trust.
+pub spec fn is_clearly_above(trip: Expedition, choice: Pass, pass: Pass) -> Bool {
+  trip.notebook().rise(trip.land.passes[Int(choice)], trip.land.passes[Int(pass)]) is some(lead)
+    and lead.doubt < lead.metres
+    and lead.doubt <= 100
+}
+
 // The other passes that her readings haven't shown to be higher than this one.
 pub fn rivals(trip: Expedition, choice: Pass) -> List<Pass> {
   claim every pass: Pass {

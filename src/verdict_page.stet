@@ -28,7 +28,7 @@ fn reputation(trip: Expedition, verdict: Verdict) -> Reputation {
   claim (result is :dented) == (0 < verdict.extra_climb <= 30)
   claim if verdict.is_right() {
     (result is :made) == every pass: Pass {
-      pass == verdict.staked or standings.is_ruled_out(trip, verdict.staked, pass)
+      pass == verdict.staked or standings.is_clearly_above(trip, verdict.staked, pass)
     }
   }
 
