@@ -3,7 +3,7 @@
 ## Open questions about the spec
 - **How exact should the physics be?** The game uses the straight-line rule that surveyors used: water boils at 100 °C at sea level under 1013 hPa, 1 °C lower for each 300 m, and 0.03 °C lower for each hPa that the weather takes away. The real curve bends a little.
 - **Does she know any height to begin with?** She knows one, the Station's, since a kettle can only compare. It's the only figure about the range that the notebook uses and she didn't measure.
-- **When has the notebook shown that a pass is the lowest?** A lead that's larger than its doubt is a poor sign when the doubt is wide: with one boiling on each pass, such a favorite was wrong about 3 times in 10. So the stake page only says "clearly" if no doubt is over 100 m, and otherwise warns her. The colors of the bars, and the rule for making her name, still ask only for a lead larger than its doubt. Should they be as strict?
+- **When has the notebook shown that a pass is the lowest?** A lead that's larger than its doubt is a poor sign when the doubt is wide: with one boiling on each pass, such a favorite was wrong about 3 times in 10. So it only counts as clear, on the stake page and in the verdict, if no doubt is over 100 m. Is that the right bar for making her name? A single bar's color, and the list of passes that aren't ruled out, ask only for a lead larger than its doubt. With one boiling on each pass, about 1 in 8 of the green and red bars with a doubt over 100 m points the wrong way, and about 1 in 60 of the lists that rule out some passes rules out the lowest. Should those bars be yellow?
 - **Should a game be saved?** The spec doesn't ask for it and a game is short, so it isn't. Quitting asks first.
 
 ## Rules that must always hold
@@ -27,6 +27,6 @@
 - The notebook assumes how large and how slow weather's swings usually are, which is the same in every game. Before any return or Station reading it corrects nothing, and long after one its correction fades to nothing.
 - She may stake at any time, on any pass, even one that she never found.
 - The stake page says that every other pass is "clearly above" hers only if each lead is larger than its doubt, and no doubt is over 100 m. With a wider one, it warns that the weather could have made the lead.
-- The right pass makes her name if the notebook put every other pass above it by more than the doubt, and otherwise she was merely right. A miss by up to 30 m is a near miss, and a larger one ruins her.
+- The right pass makes her name if every other pass was clearly above it, and otherwise she was merely right. A miss by up to 30 m is a near miss, and a larger one ruins her.
 - After a verdict, the next range is the one with the next number.
 - Ctrl-C quits without asking. A window smaller than 80 by 24 shows only a request to enlarge it, and ignores the game's keys.

@@ -29,7 +29,7 @@ A figure such as `2414 ±12` covers the truth about 19 times in 20. Two passes c
 - The same readings and the same Station always get the same corrections, whatever the true heights and weather are. The notebook has the Station's true height.
 - Only Enter on the stake page stakes, on the pass that's chosen there. There's no verdict until then, and staking is final.
 - In every range there's a way from the Station to each pass that crosses no crags, and any two passes differ in height by at least 15 m. So just one is the lowest, and the verdict counts you right exactly when you named it.
-- A miss by up to 30 m is a near miss. The right pass makes your name exactly when the notebook put every other above it by more than the doubt.
+- A miss by up to 30 m is a near miss. The right pass makes your name exactly when the notebook put every other above it by more than the doubt, and none of those doubts is over 100 m.
 - A step, a gathering, a boiling and a rest are allowed just when NOTES.md says, and take as long as it says.
 
 The compiler also checks that only the app can boil, stake or make a range, that no key's handler can read a verdict, and that a page can't press a key. So no page or message can peek at the truth by way of a copy of the survey.

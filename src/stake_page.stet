@@ -101,12 +101,12 @@ fn advice(trip: Expedition, choice: Pass) -> Text {
     return "You haven't boiled on {choice.title}, so naming it would be a guess."
   }
 
+  if standings.is_clearly_lowest(trip, choice) {
+    return "Your readings put every other pass clearly above {choice.title}."
+  }
+
   rivals = standings.rivals(trip, choice)
   if rivals.is_empty() {
-    if standings.is_closely_compared(trip, choice) {
-      return "Your readings put every other pass clearly above {choice.title}."
-    }
-
     return "Your readings put every other pass above {choice.title}, but with doubts this wide the weather alone could have done that. {next_step(trip)}"
   }
 

@@ -47,7 +47,14 @@ pub fn rivals(trip: Expedition, choice: Pass) -> List<Pass> {
   })
 }
 
-// Whether she has compared every other pass with this one closely enough to trust a lead.
-pub fn is_closely_compared(trip: Expedition, choice: Pass) -> Bool {
-  Pass.all.all(pass => rise(trip, choice, pass) is some(lead) and lead.doubt <= widest_safe_doubt)
+// Whether her readings have shown that this pass is the lowest.
+pub fn is_clearly_lowest(trip: Expedition, choice: Pass) -> Bool {
+  claim result == every pass: Pass { pass == choice or is_clearly_above(trip, choice, pass) }
+
+  Pass.all.all(pass => {
+    is_clear = rise(trip, choice, pass) is some(lead)
+      and lead.metres > lead.doubt
+      and lead.doubt <= widest_safe_doubt
+    pass == choice or is_clear
+  })
 }

@@ -36,7 +36,7 @@ fn reputation(trip: Expedition, verdict: Verdict) -> Reputation {
     return if verdict.extra_climb <= near_miss { :dented } else { :ruined }
   }
 
-  if standings.rivals(trip, verdict.staked).is_empty() { :made } else { :sound }
+  if standings.is_clearly_lowest(trip, verdict.staked) { :made } else { :sound }
 }
 
 pub fn draw(trip: Expedition, verdict: Verdict) -> Frame {
