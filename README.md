@@ -24,7 +24,7 @@ A figure such as `2414 ±12` covers the truth about 19 times in 20. Two passes c
 ## What's proved
 - Every reading is within 0.02 °C of the boiling point for its place's true height and its hour's pressure, and nothing that you do in a survey changes the heights or the weather.
 - `b` on the map burns exactly one bundle and adds exactly one reading, for where and when you lit the fire. It's only refused if you have no fuel, the time is up or you have staked. No other key takes a reading or uses fuel.
-- You only have the 4 bundles that you set out with and those that you gathered, 5 at most, and no deadwood is gathered twice.
+- You only have the 4 bundles that you set out with and those that you gathered, 5 at most. Only `g` gathers, one bundle from where you stand, and no deadwood is gathered twice.
 - No key changes or removes a reading, and the notebook holds the same readings. A survey is only replaced by `a` after its verdict, and then by a fresh one in the next range.
 - The same readings and the same Station always get the same corrections, whatever the true heights and weather are. The notebook has the Station's true height.
 - Only Enter on the stake page stakes, on the pass that's chosen there. There's no verdict until then, and staking is final.

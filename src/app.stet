@@ -65,6 +65,11 @@ pub fn App.press(edit self, key: Key) {
     }
   }
 
+  // Only `g` on the map adds fuel, and no more than one bundle.
+  claim if old @trip.staked is none and @trip.fuel > old @trip.fuel {
+    old @page is :field and key is :char('g') and @trip.fuel == old @trip.fuel + 1
+  }
+
   // Enter stakes on the pass that's chosen, and no other key stakes.
   claim if old @trip.staked is none {
     if old @page is :stake(choice) and key is :enter {

@@ -65,6 +65,14 @@ pub type Expedition {
     @land.deadwood.has(place) and @gathered.count(other => other == place) == 1
   }
 
+  // Deadwood never grows back, and she only takes it by spending half an hour where it lies.
+  claim every method {
+    @gathered == old @gathered
+      or (@gathered == old @gathered + [old @place]
+        and @place == old @place
+        and @time == old @time + 30)
+  }
+
   // The range is fair: there's a way from the Station to each pass, and no two passes are level.
   claim every pass in @land.passes { walks.can_walk(@land.grounds, @land.station, pass) }
   claim @relief.parts_passes_by(1, @land)
