@@ -102,7 +102,7 @@ fn App.press_in_stake(edit self, key: Key, choice: Pass) {
     :escape | :char('s' | 'q') => @page = :field
     :enter => {
       @page = :field
-      @trip.stake(choice) catch refusal { @message = refusal.message }
+      @trip.stake(choice) catch _ { panic("this page only opens before she has staked") }
     }
     :char(digit) if digit is '1'..='5' => @page = :stake(Pass.all[Int(digit) - Int('1')])
     else => @page = :stake(Pass.all[moved(Int(choice), key, Pass.all.size)])
@@ -126,12 +126,9 @@ fn App.press_in_travel(edit self, key: Key, selected: Size) {
     :escape | :char('t' | 'q') => @page = :field
     :enter => {
       @page = :field
-      routes.follow(edit @trip, goals[selected].route) catch _ {
-        @message = "You stop short. {surroundings(@trip)}"
-        return
-      }
-
+      has_arrived = routes.follow(edit @trip, goals[selected].route)
       @message = surroundings(@trip)
+      if not has_arrived { @message = "You stop short. {@message}" }
     }
     else => @page = :travel(moved(selected, key, goals.size))
   }

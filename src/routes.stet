@@ -38,7 +38,14 @@ pub fn Routes.nearest(self, goals: [Place]) -> Place? {
   costs.min_by(((_, cost)) => cost).map(((goal, _)) => goal)
 }
 
-// If night falls on the way, this fails and leaves her where she got to.
-pub fn follow(edit trip: Expedition, route: Route) {
-  for direction in route.steps { trip.walk(direction) }
+// If night falls or her time is up, this returns false and leaves her where she got to.
+pub fn follow(edit trip: Expedition, route: Route) -> Bool {
+  for direction in route.steps {
+    trip.walk(direction) catch refusal {
+      if refusal is not :too_dark | :too_late { panic("only the clock stops a journey") }
+      return false
+    }
+  }
+
+  true
 }

@@ -6,7 +6,7 @@ test "a route leads where it says, in the time that it says" (seed: Int, choice:
   goals = places.filter(place => routes.to(place) is not none)
   goal = goals[choice % goals.size]
   route = routes.to(goal) else panic("it was found before")
-  follow(edit trip, route)
+  expect follow(edit trip, route)
   expect trip.place == goal and trip.time == 6 * 60 + route.minutes
 }
 

@@ -36,6 +36,6 @@ pub fn draw(trip: Expedition, selected: Size) -> Frame {
 // Tries the walk on a copy, since night may stop it.
 fn outlook(trip: Expedition, goal: Destination) -> Text {
   var trial = copy trip
-  routes.follow(edit trial, goal.route) catch _ { return "Night will stop you on the way." }
+  if not routes.follow(edit trial, goal.route) { return "Night will stop you on the way." }
   "You would arrive at {calendar.clock_text(trial.time)}."
 }
