@@ -4,6 +4,7 @@
 - **How exact should the physics be?** The game uses the straight-line rule that surveyors used: water boils at 100 °C at sea level under 1013 hPa, 1 °C lower for each 300 m, and 0.03 °C lower for each hPa that the weather takes away. The real curve bends a little.
 - **Does she know any height to begin with?** She knows one, the Station's, since a kettle can only compare. It's the only figure about the range that the notebook uses and she didn't measure.
 - **When has the notebook shown that a pass is the lowest?** A lead that's larger than its doubt is a poor sign when the doubt is wide: with one boiling on each pass, such a favorite was wrong about 3 times in 10. So it only counts as clear, on the stake page and in the verdict, if no doubt is over 100 m. Is that the right bar for making her name? A single bar's color, and the list of passes that aren't ruled out, ask only for a lead larger than its doubt. With one boiling on each pass, about 1 in 8 of the green and red bars with a doubt over 100 m points the wrong way, and about 1 in 60 of the lists that rule out some passes rules out the lowest. Should those bars be yellow?
+- **Should the doubts on the heights be narrower after returns?** They're stated as 19 in 20, and meet that (95%) with no returns or only the Station's, but cover 99.9% after many returns to camps. The differences between passes, which decide the game, cover 97 to 98%. They're left cautious. Narrowing them would take a new model of the weather in the notebook, and would move every correction.
 - **Should a game be saved?** The spec doesn't ask for it and a game is short, so it isn't. Quitting asks first.
 
 ## Rules that must always hold

@@ -19,7 +19,7 @@ It needs a UTF-8 terminal of at least 80 by 24.
 | s | Compare the passes, and stake your reputation on one |
 | ?, q | Help, and quit |
 
-A figure such as `2414 ±12` covers the truth about 19 times in 20. Two passes can be compared closely even while both their heights are in doubt, so look at the differences under `s`. Boiling once on each pass wins about half of all games, and going back to the closest rivals wins about nine in ten.
+A figure such as `2414 ±12` covers the truth about 19 times in 20, and more often once you have returned to several camps. Two passes can be compared closely even while both their heights are in doubt, so look at the differences under `s`. Boiling once on each pass wins about half of all games, and going back to the closest rivals wins about nine in ten.
 
 ## What's proved
 - Every reading is within 0.02 °C of the boiling point for its place's true height and its hour's pressure, and nothing that you do in a survey changes the heights or the weather.
@@ -49,6 +49,7 @@ The tests play a few hundred ranges. These figures were measured once, on the fi
 | A surveyor who | Wins | Differences within their doubt | Heights within theirs | "Clearly above" was wrong |
 |-|-|-|-|-|
 | never goes back | 47% | 93% | 96% | never said |
+| also boils at the Station, first and last | 62% | 97% | 95% | never said in 3,000 |
 | returns to the foot of each pass | 81% | 97% | nearly all | 1 time in 1,444 |
 | returns to the closest rivals | 93% | 98% | nearly all | 0 times in 4,602 |
 

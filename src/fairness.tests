@@ -3,7 +3,7 @@
 import ./expedition { Expedition }
 import ./land { Pass }
 import ./notebook { Estimate }
-import ./surveyors { favorite, hasty_survey, methodical_survey, shrewd_survey }
+import ./surveyors { favorite, hasty_survey, methodical_survey, round_trip_survey, shrewd_survey }
 
 const games = 60
 
@@ -73,6 +73,13 @@ test "the weather often fools a surveyor who never goes back" {
   record = record_of(seed => hasty_survey(seed))
   expect record.wins * 100 <= games * 55 and record.is_honest()
   record.expect_fitting_doubts()
+}
+
+test "with readings at the Station, the heights themselves have fitting doubts" {
+  set_time_limit(120s)
+  record = record_of(seed => round_trip_survey(seed))
+  expect record.is_honest()
+  expect 0.75 <= typical(record.height_errors) <= 1.2 and 0.75 <= typical(record.rise_errors) <= 1.2
 }
 
 test "returning to the foot of each pass wins most games" {

@@ -14,6 +14,16 @@ pub fn hasty_survey(seed: Int) -> Expedition {
   trip
 }
 
+// Takes the game's first hint and boils at the Station, then on each pass, and at the Station
+// again.
+pub fn round_trip_survey(seed: Int) -> Expedition {
+  var trip = Expedition(seed)
+  _ = trip.boil()
+  for pass in nearer_end_first(trip) { boil_at(edit trip, trip.land.place_of(pass)) }
+  boil_at(edit trip, trip.land.station)
+  trip
+}
+
 // Boils at the foot of each pass, on top, and at the foot again.
 pub fn methodical_survey(seed: Int) -> Expedition {
   var trip = Expedition(seed)
