@@ -32,7 +32,7 @@ A figure such as `2414 ±12` covers the truth about 19 times in 20, and more oft
 - A miss by up to 30 m is a near miss. The right pass makes your name exactly when the notebook put every other above it by more than the doubt, and none of those doubts is over 100 m.
 - A step, a gathering, a boiling and a rest are allowed just when NOTES.md says, and take as long as it says.
 
-The compiler also checks that only the app can boil, stake or make a range, that no key's handler can read a verdict, and that a page can't press a key. So no page or message can peek at the truth by way of a copy of the survey.
+The compiler also checks that only the app can boil, stake or make a range, that no key's handler can read a verdict, and that a page can't press a key. So no page or message can get a true height or pressure by way of a copy of the survey. Nothing stops a page from walking or resting on a copy, as the travel page does, or from showing the sky that it finds there.
 
 The proofs start at `App.press`, which an event from the terminal calls at most once. They stop at the survey, the verdict and the reputation, and say nothing about the words and figures that are drawn. They say what the notebook's figures depend on, and not that they're right. They assume the claims of Stet's libraries, and don't rule out a panic: indexes and the ranges of numbers are checked at run time.
 
@@ -42,6 +42,8 @@ The proofs start at `App.press`, which an event from the terminal calls at most 
 - That returning to camps pays, and that the doubts are neither too narrow nor too wide. Scripted surveyors play whole games for this.
 - How far you can trust the stake page when it says that every other pass is "clearly above" yours. It can be wrong.
 - That a range has 16 bundles, all within reach, and that each pass is at most 28 m above the next lower one.
+- That the game takes no keys while the window is too small, that its advice stops when there's no time to follow it, and that a boiling is only called a measure of the drift if it is one.
+- That five days are enough to reach every pass.
 - Which key walks which way or opens which page, what you can see, the routes, and the figures, bars and charts on the pages.
 
 The tests play a few hundred ranges. These figures were measured once, on the first 3,000 ranges, and the last column on the first 10,000.
