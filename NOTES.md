@@ -1,11 +1,7 @@
 # Notes
 
 ## Open questions about the spec
-- **How exact should the physics be?** The game uses the straight-line rule that surveyors used: water boils at 100 °C at sea level under 1013 hPa, 1 °C lower for each 300 m, and 0.03 °C lower for each hPa that the weather takes away. The real curve bends a little.
-- **Does she know any height to begin with?** She knows one, the Station's, since a kettle can only compare. It's the only figure about the range that the notebook uses and she didn't measure.
-- **When has the notebook shown that a pass is the lowest?** A lead that's larger than its doubt is a poor sign when the doubt is wide: with one boiling on each pass, such a favorite was wrong about 3 times in 10. So it only counts as clear, on the stake page and in the verdict, if no doubt is over 100 m. Is that the right bar for making her name? A single bar's color, and the list of passes that aren't ruled out, ask only for a lead larger than its doubt. With one boiling on each pass, about 1 in 8 of the green and red bars with a doubt over 100 m points the wrong way, and about 1 in 60 of the lists that rule out some passes rules out the lowest. Should those bars be yellow?
-- **Should the doubts on the heights be narrower after returns?** They're stated as 19 in 20, and meet that (95%) with no returns or only the Station's, but cover 99.9% after many returns to camps. The differences between passes, which decide the game, cover 97 to 98%. They're left cautious. Narrowing them would take a new model of the weather in the notebook, and would move every correction.
-- **Should a game be saved?** The spec doesn't ask for it and a game is short, so it isn't. Quitting asks first.
+None.
 
 ## Rules that must always hold
 1. Every reading follows from the true height of where I stood and that hour's pressure, within the stated error of the thermometer.
@@ -17,6 +13,8 @@
 7. Returning to earlier camps pays, and the notebook is honest about how unsure it is.
 
 ## Other rules that a player would notice
+- Water boils by the straight-line rule that surveyors used: at 100 °C at sea level under 1013 hPa, 1 °C lower for each 300 m, and 0.03 °C lower for each hPa that the weather takes away.
+- She knows the Station's height. It's the only figure about the range that the notebook uses and she didn't measure.
 - She sets out at 06:00 with 4 bundles, and her pack holds 5. A range has 16 more, in its forests, and they don't grow back.
 - Boiling and gathering each take 30 minutes. A reading has the pressure of the hour in which the fire was lit. So a second boiling at a camp in the same hour is averaged with the first, and isn't called a measure of the drift.
 - A step takes 10 minutes along a stream, 15 in a meadow, 20 in a forest, and 30 on scree or a pass. Crags can't be climbed.
@@ -26,8 +24,10 @@
 - Crags hide the ground behind them, but not other crags or passes. Travel only crosses ground that she has seen.
 - Each pass is 15 to 28 m above the next lower one. Nothing on the map hints at their order.
 - The notebook assumes how large and how slow weather's swings usually are, which is the same in every game. Before any return or Station reading it corrects nothing, and long after one its correction fades to nothing.
+- The doubts on the heights are cautious: after many returns to camps, they cover the truth far more often than the stated 19 times in 20.
 - She may stake at any time, on any pass, even one that she never found.
 - The stake page says that every other pass is "clearly above" hers only if each lead is larger than its doubt, and no doubt is over 100 m. With a wider one, it warns that the weather could have made the lead.
 - The right pass makes her name if every other pass was clearly above it, and otherwise she was merely right. A miss by up to 30 m is a near miss, and a larger one ruins her.
 - After a verdict, the next range is the one with the next number.
+- A game isn't saved, so quitting a survey asks first.
 - Ctrl-C quits without asking. A window smaller than 80 by 24 shows only a request to enlarge it, and ignores the game's keys.
