@@ -1,5 +1,7 @@
 // Reads the page as a player would, and checks each figure, bar and color against the notebook.
+import ./app { key_for, playing }
 import ./surveyors
+import ./view
 
 fn row_of(pass: Pass) -> Size { 8 + 2 * Int(pass) }
 
@@ -100,4 +102,70 @@ test "a pass where she hasn't boiled has no figure, and is never ruled out" {
   expect measured.contains("haven't ruled out: Raven Col, Ibex Pass, Monk's Way, The Notch.")
   guessed = draw(trip, :ibex).text()
   expect guessed.count("±") == 1 and guessed.contains("naming it would be a guess")
+}
+
+fn screen_after(seed: Int, keys: Str) -> Frame {
+  var game = playing(Expedition(seed))
+  for char in keys.chars { game.press(key_for(char)) }
+  view.current_page(game)
+}
+
+// The difference and its bar are all that's colored to the right of the pass's height.
+fn expect_difference(frame: Frame, pass: Pass, figures: Str, color: tui.Color) {
+  runs = frame.runs()[row_of(pass)].filter(run => run.style.color is not :usual)
+  expect words_of(runs[0].text).starts_with(figures)
+  expect runs.all(run => run.style.color == color)
+}
+
+const warning = "With doubts this wide the weather alone could have made the lead."
+const hint = "To compare two passes closely, boil on one, then the other, then the first again."
+
+// One boiling on each pass of range 1000.
+const hasty_keys =
+  "lllkkkkkkkkkbjjjjhhhhhkkkkbkkjjjjjjjjjlghhhhhhkrkkkkkkbkkkkhhhhhhjjjjbjjjhgjjjjlghhhhhkkkkkkkkb"
+
+test "a lead with a wide doubt is yellow, and doesn't rule out the lowest pass" {
+  frame = screen_after(1000, "{hasty_keys}s")
+  expect frame.text().contains("stake on The Notch")
+  expect_difference(frame, :raven, "+381 ±263", :yellow)
+  expect_difference(frame, :wind, "+267 ±229", :yellow)
+  expect_difference(frame, :ibex, "+276 ±198", :yellow)
+  expect_difference(frame, :monk, "+90 ±39", :green)
+  expect words_of(frame.text())
+    .contains("haven't ruled out: Raven Col, Wind Gap, Ibex Pass. {warning} {hint}")
+
+  verdict = screen_after(1000, "{hasty_keys}s\r").text()
+  expect verdict.contains("A near miss.") and verdict.contains("18 m higher than Wind Gap")
+}
+
+test "a lower pass is only red if its doubt is narrow, and is named either way" {
+  frame = screen_after(1000, "{hasty_keys}s1")
+  expect_difference(frame, :wind, "-114 ±67", :red)
+  expect_difference(frame, :ibex, "-105 ±112", :yellow)
+  expect_difference(frame, :monk, "-291 ±245", :yellow)
+  expect_difference(frame, :notch, "-381 ±263", :yellow)
+  expect words_of(frame.text())
+    .contains("haven't ruled out: Wind Gap, Ibex Pass, Monk's Way, The Notch. {warning} {hint}")
+}
+
+test "a doubt of 103 m is too wide for green" {
+  keys = "llklllkkkklkkkkbkkkhkhhkhhhjjjjjbjjjjhjjllghhhhhgrhkhkkhkkkkbkkkkhkhhhjgjhhjjjjbkkkkhkhhhjjjjbs"
+  frame = screen_after(22, keys)
+  expect frame.text().contains("stake on Raven Col")
+  expect_difference(frame, :wind, "+114 ±49", :green)
+  expect_difference(frame, :ibex, "+126 ±103", :yellow)
+  expect words_of(frame.text())
+    .contains("haven't ruled out: Ibex Pass, Monk's Way, The Notch. {warning} {hint}")
+}
+
+test "there's no warning if every difference is within its doubt" {
+  keys = "hhhhkkklkkkkkkkkbjjjjllllllkkkbkkkkkklklllljjjjhjjjrjbjkkkkklkllllljjjjjbjjjjhglklllllllkkkkkbs"
+  frame = screen_after(11, keys)
+  expect frame.text().contains("stake on Raven Col")
+  expect_difference(frame, :wind, "+3 ±49", :yellow)
+  expect_difference(frame, :ibex, "+87 ±184", :yellow)
+  expect_difference(frame, :monk, "+39 ±223", :yellow)
+  expect_difference(frame, :notch, "+45 ±259", :yellow)
+  expect words_of(frame.text())
+    .contains("haven't ruled out: Wind Gap, Ibex Pass, Monk's Way, The Notch. {hint}")
 }
