@@ -12,6 +12,7 @@ import ./stake_page
 import ./standings
 import ./surveyors { favorite, hasty_survey, methodical_survey, shrewd_survey }
 import ./verdict_page
+import ./land { Pass }
 
 data Tally { given: Int = 0, wrong: Int = 0 }
 
@@ -57,7 +58,11 @@ test "one who returns to the closest rivals is often told, and can trust it" {
 
 test "in range 1000, the weather puts every other pass above one that isn't the lowest" {
   trip = hasty_survey(1000)
-  expect standings.rivals(trip, :notch).is_empty() and truth_of(trip).lowest == :wind
+  expect [Pass.raven, :wind, :ibex, :monk].all(pass => {
+    standings.rise(trip, :notch, pass) is some(lead) and lead.metres > lead.doubt
+  })
+
+  expect truth_of(trip).lowest == :wind and standings.rivals(trip, :notch).has(:wind)
   screen = stake_page.draw(trip, :notch).text()
   expect not screen.contains("clearly") and screen.contains("the weather alone could")
 }

@@ -38,6 +38,13 @@ pub fn draw(trip: Expedition, choice: Pass) -> Frame {
 }
 
 fn draw_pass(edit frame: Frame, row: Int, trip: Expedition, choice: Pass, pass: Pass) {
+  // A bar is green by the very rule that makes her name.
+  claim before draw_bar(_, _, _, style) {
+    (style.color is :green) == standings.is_clearly_above(trip, choice, pass)
+      and (style.color is :red) == standings.is_clearly_below(trip, choice, pass)
+      and style.color is :green | :red | :yellow
+  }
+
   frame.put(zero_column, row - 1, "┊", faint)
   frame.put(
     zero_column,

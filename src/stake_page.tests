@@ -3,6 +3,10 @@ import ./app { key_for, playing }
 import ./surveyors
 import ./view
 
+const warning = "With doubts this wide the weather alone could have made the lead."
+const hint = "To compare two passes closely, boil on one, then the other, then the first again."
+const last_hint = "There's no time left to walk to another pass."
+
 fn row_of(pass: Pass) -> Size { 8 + 2 * Int(pass) }
 
 fn words_of(line: Str) -> Text { line.words().map(word => Text(word)).join(" ") }
@@ -29,7 +33,7 @@ fn expect_figures(trip: Expedition, choice: Pass) {
   notebook = trip.notebook()
   base = trip.land.place_of(choice)
   base_height = notebook.height(base) else panic("she boiled on every pass")
-  var not_ruled_out = List<Text>()
+  var not_ruled_out = List<Text>(), needs_warning = false
   for pass in Pass.all {
     line = screen.lines()[row_of(pass)]
     place = trip.land.place_of(pass)
@@ -47,21 +51,27 @@ fn expect_figures(trip: Expedition, choice: Pass) {
     expect words_of(line).starts_with("{start} {sign}{rise.metres} ±{rise.doubt} ")
     expect_bar(line.char_list(), rise)
 
-    is_higher = rise.metres - rise.doubt > 0
-    is_lower = rise.metres + rise.doubt < 0
+    is_higher = rise.metres - rise.doubt > 0 and rise.doubt <= 100
+    is_lower = rise.metres + rise.doubt < 0 and rise.doubt <= 100
     colors = frame.runs()[row_of(pass)].map(run => run.style.color)
     expect colors.has(:green) == is_higher and colors.has(:red) == is_lower
     expect colors.has(:yellow) == not (is_higher or is_lower)
     if not is_higher { not_ruled_out.push(pass.title) }
+    if colors.has(:yellow) and rise.metres.abs() > rise.doubt { needs_warning = true }
   }
 
-  expect words_of(screen).contains(
-    if not_ruled_out.is_empty() {
-      "Your readings put every other pass"
-    } else {
-      "Your readings haven't ruled out: {not_ruled_out.join(", ")}."
-    }
-  )
+  names = "Your readings haven't ruled out: {not_ruled_out.join(", ")}."
+  next = if calendar.is_past_last_dusk(trip.time) { last_hint } else { hint }
+  expected = if not_ruled_out.is_empty() {
+    "Your readings put every other pass clearly above {choice.title}."
+  } else if needs_warning {
+    "{names} {warning} {next}"
+  } else {
+    "{names} {next}"
+  }
+
+  // The advice is whole, and stops short of the row of keys.
+  expect words_of(screen.lines()[19..23].join(" ")) == expected
   expect screen.contains("stake on {choice.title}, for good")
 }
 
@@ -73,12 +83,28 @@ test "each figure, bar and color follows from the notebook, whichever pass is ch
   }
 }
 
+test "so do they at the edges of the rule, on either side of the choice" {
+  (seed, low, high, metres, doubt) = each(
+    (56, Pass.wind, Pass.monk, 132, 100),
+    (114, Pass.wind, Pass.raven, 121, 101),
+    (24, Pass.monk, Pass.wind, 59, 59),
+    (82, Pass.ibex, Pass.raven, 126, 126),
+  )
+
+  trip = surveyors.round_trip_survey(seed)
+  expect standings.rise(trip, low, high) == Estimate { metres, doubt }
+  for choice in [low, high] { expect_figures(trip, choice) }
+}
+
 test "a lead is only called clear if no doubt is over 100 m" {
   (seed, widest) = each((5211, 100), (5949, 101))
   trip = surveyors.shrewd_survey(seed)
   choice = surveyors.favorite(trip)
-  expect standings.rivals(trip, choice).is_empty()
-  expect Pass.all.filter_map(pass => standings.rise(trip, choice, pass)?.doubt).max() == widest
+  leads =
+    Pass.all.filter(pass => pass != choice).filter_map(pass => standings.rise(trip, choice, pass))
+  expect leads.size == 4 and leads.all(lead => lead.metres > lead.doubt)
+  expect leads.map(lead => lead.doubt).max() == widest
+  expect standings.rivals(trip, choice).is_empty() == (widest == 100)
   expect advice(trip, choice).contains("clearly") == (widest == 100)
 }
 
@@ -116,9 +142,6 @@ fn expect_difference(frame: Frame, pass: Pass, figures: Str, color: tui.Color) {
   expect words_of(runs[0].text).starts_with(figures)
   expect runs.all(run => run.style.color == color)
 }
-
-const warning = "With doubts this wide the weather alone could have made the lead."
-const hint = "To compare two passes closely, boil on one, then the other, then the first again."
 
 // One boiling on each pass of range 1000.
 const hasty_keys =

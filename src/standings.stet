@@ -22,23 +22,24 @@ pub fn rise(trip: Expedition, base: Pass, pass: Pass) -> Estimate? {
   trip.notebook().rise(trip.land.place_of(base), trip.land.place_of(pass))
 }
 
-// The notebook puts `pass` above `choice`, by more than the doubt.
-pub spec fn is_ruled_out(trip: Expedition, choice: Pass, pass: Pass) -> Bool {
-  trip.notebook().rise(trip.land.passes[Int(choice)], trip.land.passes[Int(pass)]) is some(lead)
-    and lead.metres - lead.doubt > 0
-}
-
-// It does so with a doubt that's narrow enough to trust.
+// The notebook puts `pass` above `choice` by more than the doubt, which is narrow enough to trust.
 pub spec fn is_clearly_above(trip: Expedition, choice: Pass, pass: Pass) -> Bool {
   trip.notebook().rise(trip.land.passes[Int(choice)], trip.land.passes[Int(pass)]) is some(lead)
     and lead.doubt < lead.metres
     and lead.doubt <= 100
 }
 
+// The same rule, the other way.
+pub spec fn is_clearly_below(trip: Expedition, choice: Pass, pass: Pass) -> Bool {
+  trip.notebook().rise(trip.land.passes[Int(choice)], trip.land.passes[Int(pass)]) is some(lead)
+    and lead.metres + lead.doubt < 0
+    and lead.doubt <= 100
+}
+
 // The other passes that her readings haven't shown to be higher than this one.
 pub fn rivals(trip: Expedition, choice: Pass) -> List<Pass> {
   claim every pass: Pass {
-    result.has(pass) == (pass != choice and not is_ruled_out(trip, choice, pass))
+    result.has(pass) == (pass != choice and not is_clearly_above(trip, choice, pass))
   }
 
   Pass.all.filter(pass => {
