@@ -11,6 +11,7 @@ None.
 5. I stake once, and I'm told that I was right exactly when my pass is the lowest.
 6. Every range is fair: I can walk to every pass, and just one of them is the lowest.
 7. Returning to earlier camps pays, and the notebook is honest about how unsure it is.
+8. A bar is green exactly when that pass counts as clearly above mine for making my name, and the advice names exactly the others.
 
 ## Other rules that a player would notice
 - Water boils by the straight-line rule that surveyors used: at 100 °C at sea level under 1013 hPa, 1 °C lower for each 300 m, and 0.03 °C lower for each hPa that the weather takes away.
@@ -26,7 +27,8 @@ None.
 - The notebook assumes how large and how slow weather's swings usually are, which is the same in every game. Before any return or Station reading it corrects nothing, and long after one its correction fades to nothing.
 - The doubts on the heights are cautious: after many returns to camps, they cover the truth far more often than the stated 19 times in 20.
 - She may stake at any time, on any pass, even one that she never found.
-- The stake page says that every other pass is "clearly above" hers only if each lead is larger than its doubt, and no doubt is over 100 m. With a wider one, it warns that the weather could have made the lead.
+- A pass is clearly above hers if its lead is larger than its doubt, and the doubt is 100 m or less. On the stake page its difference and its bar are then green. They're red by the same rule the other way, and otherwise yellow.
+- Once she has boiled on her choice, the advice names the other passes that aren't green, with those that have no reading, as not ruled out. If there are none, it says that every other pass is "clearly above" hers. It warns that the weather alone could have made the lead just when a yellow difference is larger than its doubt, either way.
 - The right pass makes her name if every other pass was clearly above it, and otherwise she was merely right. A miss by up to 30 m is a near miss, and a larger one ruins her.
 - After a verdict, the next range is the one with the next number.
 - A game isn't saved, so quitting a survey asks first.

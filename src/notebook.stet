@@ -18,7 +18,7 @@ const thermometer_noise = 2.8
 pub data Benchmark { place: Place, height: Int }
 
 // The truth is within `doubt` of `metres` about 19 times in 20.
-pub data Estimate { metres: Int, doubt: Int }
+pub data Estimate { metres: Int, doubt: Size }
 
 // One part of a sum of drifts. If it's the drift in a reading, it includes the thermometer's error
 // at that boiling, and `reading` says which.

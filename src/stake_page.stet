@@ -5,9 +5,11 @@ import ./expedition { Expedition }
 import ./land { Pass }
 import ./notebook { Estimate }
 import ./page { accent, faint, plain }
-import ./standings
+import ./standings { Standing, widest_safe_doubt }
 
 const table_row = 5
+const legend_row = 18
+const advice_row = 20
 
 // The bars are drawn from `axis_left` to the edge, with no difference at `zero_column`.
 const axis_left = 38
@@ -28,7 +30,8 @@ pub fn draw(trip: Expedition, choice: Pass) -> Frame {
     draw_pass(edit frame, table_row + 3 + 2 * number, trip, choice, pass)
   }
 
-  _ = page.paragraph(edit frame, 19, advice(trip, choice))
+  draw_legend(edit frame)
+  _ = page.paragraph(edit frame, advice_row, advice(trip, choice))
   page.key_help(edit frame, [
     ("↑↓", "or 1-5 choose"),
     ("Enter", "stake on {choice.title}, for good"),
@@ -62,19 +65,22 @@ fn draw_pass(edit frame: Frame, row: Int, trip: Expedition, choice: Pass, pass: 
     trip.notebook().height(trip.land.place_of(pass)) else return frame.append("  no reading", faint)
   frame.append("  {page.estimate_text(height)}", plain)
   if pass != choice and standings.rise(trip, choice, pass) is some(rise) {
-    style = Style {
-      color: if rise.metres > rise.doubt {
-        :green
-      } else if rise.metres < -rise.doubt {
-        :red
-      } else {
-        :yellow
-      },
-    }
-
+    style = style_of(standings.standing_of(rise))
     frame.append("  {page.signed(rise.metres).pad_start(4)} ±{rise.doubt}", style)
     draw_bar(edit frame, row, rise, style)
   }
+}
+
+table style_of(standing: Standing) -> Style {
+  :above           => Style { color: :green }
+  :below           => Style { color: :red }
+  :close or :shaky => Style { color: :yellow }
+}
+
+fn draw_legend(edit frame: Frame) {
+  frame.put(1, legend_row, "Green: higher   ", style_of(:above))
+  frame.append("Red: lower   ", style_of(:below))
+  frame.append("Yellow: too close to tell, or a doubt over {widest_safe_doubt} m", style_of(:close))
 }
 
 // An arrow stands for whatever runs off the page.
@@ -108,17 +114,19 @@ fn advice(trip: Expedition, choice: Pass) -> Text {
     return "You haven't boiled on {choice.title}, so naming it would be a guess."
   }
 
-  if standings.is_clearly_lowest(trip, choice) {
+  rivals = standings.rivals(trip, choice)
+  if rivals.is_empty() {
     return "Your readings put every other pass clearly above {choice.title}."
   }
 
-  rivals = standings.rivals(trip, choice)
-  if rivals.is_empty() {
-    return "Your readings put every other pass above {choice.title}, but with doubts this wide the weather alone could have done that. {next_step(trip)}"
+  names = rivals.map(pass => Text(pass.title)).join(", ")
+  var sentences: List<Text> = ["Your readings haven't ruled out: {names}."]
+  if standings.has_shaky_lead(trip, choice) {
+    sentences.push("With doubts this wide the weather alone could have made the lead.")
   }
 
-  names = rivals.map(pass => Text(pass.title)).join(", ")
-  "Your readings haven't ruled out: {names}. {next_step(trip)}"
+  sentences.push(next_step(trip))
+  sentences.join(" ")
 }
 
 fn next_step(trip: Expedition) -> Text {

@@ -192,3 +192,24 @@ test "there's no warning if every difference is within its doubt" {
   expect words_of(frame.text())
     .contains("haven't ruled out: Wind Gap, Ibex Pass, Monk's Way, The Notch. {hint}")
 }
+
+test "the page says what each color means, in that color" {
+  legend = draw(Expedition(1), :raven).runs()[18].filter(run => not run.text.is_blank())
+  expect legend.map(run => (words_of(run.text), run.style.color)) == [
+    ("Green: higher", :green),
+    ("Red: lower", :red),
+    ("Yellow: too close to tell, or a doubt over 100 m", :yellow),
+  ]
+}
+
+test "the longest advice fits, whichever passes it names" {
+  var names = List<Text>()
+  choice = each(Pass.all)
+  for pass in Pass.all {
+    if pass != choice and each(true, false) { names.push(pass.title) }
+  }
+
+  var frame = page.new("", "")
+  text = "Your readings haven't ruled out: {names.join(", ")}. {warning} {hint}"
+  expect page.paragraph(edit frame, advice_row, text) < page.rows
+}

@@ -5,7 +5,17 @@ import ./notebook { Estimate }
 
 // A lead that clears a doubt wider than this is about as large as all the passes' differences
 // together, so it's mostly weather, and about one such favorite in four isn't the lowest.
-const widest_safe_doubt = 100
+pub const widest_safe_doubt = 100
+
+// What a difference between two passes shows. A `close` one is within its doubt, and a `shaky` one
+// is outside a doubt that's too wide to trust.
+pub type Standing = above | below | close | shaky
+
+pub fn standing_of(lead: Estimate) -> Standing {
+  if lead.metres.abs() <= lead.doubt { return :close }
+  if lead.doubt > widest_safe_doubt { return :shaky }
+  if lead.metres > 0 { :above } else { :below }
+}
 
 // Returns none until she has boiled on a pass. Of equals, it's the one to the west.
 pub fn favorite(trip: Expedition) -> Pass? {
@@ -20,6 +30,10 @@ pub fn favorite(trip: Expedition) -> Pass? {
 // How far `pass` is above `base`, if she has boiled on both.
 pub fn rise(trip: Expedition, base: Pass, pass: Pass) -> Estimate? {
   trip.notebook().rise(trip.land.place_of(base), trip.land.place_of(pass))
+}
+
+fn standing(trip: Expedition, choice: Pass, pass: Pass) -> Standing? {
+  rise(trip, choice, pass).map(lead => standing_of(lead))
 }
 
 // The notebook puts `pass` above `choice` by more than the doubt, which is narrow enough to trust.
@@ -42,20 +56,17 @@ pub fn rivals(trip: Expedition, choice: Pass) -> List<Pass> {
     result.has(pass) == (pass != choice and not is_clearly_above(trip, choice, pass))
   }
 
-  Pass.all.filter(pass => {
-    is_higher = rise(trip, choice, pass) is some(lead) and lead.metres > lead.doubt
-    pass != choice and not is_higher
-  })
+  Pass.all.filter(pass => pass != choice and standing(trip, choice, pass) != :above)
 }
 
 // Whether her readings have shown that this pass is the lowest.
 pub fn is_clearly_lowest(trip: Expedition, choice: Pass) -> Bool {
   claim result == every pass: Pass { pass == choice or is_clearly_above(trip, choice, pass) }
 
-  Pass.all.all(pass => {
-    is_clear = rise(trip, choice, pass) is some(lead)
-      and lead.metres > lead.doubt
-      and lead.doubt <= widest_safe_doubt
-    pass == choice or is_clear
-  })
+  rivals(trip, choice).is_empty()
+}
+
+// Whether the weather alone could have made a lead that's larger than its doubt, either way.
+pub fn has_shaky_lead(trip: Expedition, choice: Pass) -> Bool {
+  Pass.all.any(pass => standing(trip, choice, pass) == :shaky)
 }
