@@ -2,6 +2,7 @@
 import sockets { FakeSignals }
 import system { FakeEnv, FakeLog, FakeStdin, FakeStdout }
 import unix { FakeTerminal }
+import extra/tui
 
 with Env = FakeEnv.new(),
   Log = FakeLog.new(),
@@ -45,4 +46,39 @@ test "the terminal is put back after SIGTERM" {
 test "it says so if there's no terminal" {
   Terminal.attached = false
   expect main() == 1 and Log.lines.any(line => line.contains("can't use the terminal"))
+}
+
+// Plays range 1, and returns the last screen. The keys in each burst arrive together.
+fn screen_after(bursts: [Str], pause: Duration = 500ms) -> Text {
+  run_as_written()
+  Env.arguments = ["1"]
+  Stdout.out.clear()
+  Stdin.after(pause, " ")
+  for at, burst in bursts { Stdin.after(pause * (at + 2), burst) }
+  Stdin.after(pause * (bursts.size + 2), "\x03")
+  expect main() == 130
+
+  // The game's screen is gone once it has left the terminal's alternate one.
+  var screen = tui.Pane.new(80, 24, 0)
+  _ = screen.push(Stdout.out.cut_bytes("\x1b[?1049l").0)
+  screen.frame(0).text()
+}
+
+test "Alt-b, Alt-r and Alt-l do nothing on the map" {
+  screen = screen_after([each("\x1bb", "\x1br", "\x1bl")])
+  expect screen.contains("Day 1 of 5, 06:00") and screen.contains("4/5")
+  expect screen == screen_after([])
+}
+
+test "Alt-b and Alt-Enter only close the stake page" {
+  map = screen_after([])
+  expect screen_after(["s"]).contains("Stake your reputation")
+  expect screen_after(["s", "\x1bb"]) == map
+  expect screen_after(["s", "\x1bb", "s", "\x1b\r"]) == map
+}
+
+test "Esc and then a key, at an ordinary pace, are two keys" {
+  screen = screen_after(["s", "\x1b", "b"], each(500ms, 100ms))
+  expect screen.contains("Day 1 of 5, 06:30") and screen.contains("3/5")
+  expect screen.contains("The water boils at 96.22")
 }
