@@ -79,7 +79,10 @@ pub fn App.press(edit self, key: Key) {
     }
   }
 
-  // Nor does a key find anything out from a copy of the survey.
+  // Esc closes any page, and does nothing else.
+  claim if key is :escape { identical(self, App { ..old self, page: :field }) }
+
+  // No key finds anything out from a copy of the survey.
   claim Expedition.boil.calls.size <= 1
   claim before Expedition.boil(trip) { key is :char('b') and identical(trip, old @trip) }
   claim before Expedition.new(_) { old @trip.staked is not none }

@@ -82,3 +82,32 @@ test "Esc and then a key, at an ordinary pace, are two keys" {
   expect screen.contains("Day 1 of 5, 06:30") and screen.contains("3/5")
   expect screen.contains("The water boils at 96.22")
 }
+
+// Alt with é, with the left arrow as two kinds of terminal send it, with Enter on the keypad, and
+// with b in kitty's protocol.
+const longer_alt_keys = ["\x1bé", "\x1b\x1b[D", "\x1b[1;3D", "\x1b\x1bOM", "\x1b[98;3u"]
+
+test "on every page, any key with Alt counts as Esc alone, which leaves the map or the verdict" {
+  set_time_limit(120s)
+
+  // She has a reading, and stands by deadwood with room for it, so each key has something to do.
+  (start, opener) = each(
+    ("bt\r", ""),
+    ("bt\r", "s"),
+    ("bt\r", "t"),
+    ("bt\r", "n"),
+    ("bt\r", "?"),
+    ("bt\r", "q"),
+    ("bs\r", ""),
+    ("bs\r", "n"),
+  )
+
+  closed = screen_after([start])
+  expect (screen_after([start, opener]) == closed) == opener.is_empty()
+  expect screen_after([start, opener, "\x1b"]) == closed
+  for byte in 0..128 {
+    expect screen_after([start, opener, "\x1b{Char(u8(byte))}"]) == closed
+  }
+
+  for key in longer_alt_keys { expect screen_after([start, opener, key]) == closed }
+}

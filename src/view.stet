@@ -29,6 +29,9 @@ fn play(edit app: App) {
   ui.on_event(event => {
     claim App.press.calls.size <= 1
 
+    // A key with Alt, or any other modifier, never reaches the game as anything but Esc.
+    claim before App.press(_, pressed) { pressed is :escape or event is :key(_, :plain) }
+
     :key(key, :plain) = event else return false
     if not app.has_quit { app.press(key) }
     if app.has_quit { ui.quit() }
