@@ -18,6 +18,9 @@ It needs a UTF-8 terminal of at least 80 by 24.
 | n | Read the notebook: each reading, its correction, and a chart of the drift |
 | s | Compare the passes, and stake your reputation on one |
 | ?, q | Help, and quit |
+| Esc | Close a page |
+
+A terminal can't tell Alt from an Esc that arrives together with the next key, so any key with Alt, or within 50 ms of Esc, counts as Esc alone. It does nothing on the map or the verdict, and closes any other page. Esc and then a key, typed at an ordinary pace, are two keys.
 
 A figure such as `2414 ±12` covers the truth about 19 times in 20, and more often once you have returned to several camps. Two passes can be compared closely even while both their heights are in doubt, so look at the differences under `s`. One is green or red only if it's larger than its doubt, and the doubt is 100 m or less. Boiling once on each pass wins about half of all games, and going back to the closest rivals wins about nine in ten.
 
@@ -28,6 +31,7 @@ A figure such as `2414 ±12` covers the truth about 19 times in 20, and more oft
 - No key changes or removes a reading, and the notebook holds the same readings. A survey is only replaced by `a` after its verdict, and then by a fresh one in the next range.
 - The same readings and the same Station always get the same corrections, whatever the true heights and weather are. The notebook has the Station's true height.
 - Only Enter on the stake page stakes, on the pass that's chosen there. There's no verdict until then, and staking is final.
+- A key that's reported with Alt can only reach the game as Esc, and Esc changes nothing but the page. So it never burns fuel, passes time or stakes.
 - In every range there's a way from the Station to each pass that crosses no crags, and any two passes differ in height by at least 15 m. So just one is the lowest, and the verdict counts you right exactly when you named it.
 - A miss by up to 30 m is a near miss. The right pass makes your name exactly when the notebook put every other above it by more than the doubt, and none of those doubts is over 100 m.
 - Each bar on the stake page is given green exactly when its pass is above yours by that same rule, red when it's below by it, and otherwise yellow. The list of passes that aren't ruled out holds exactly the other passes that aren't above by it.
@@ -35,7 +39,7 @@ A figure such as `2414 ±12` covers the truth about 19 times in 20, and more oft
 
 The compiler also checks that only the app can boil, stake or make a range, that no key's handler can read a verdict, and that a page can't press a key. So no page or message can get a true height or pressure by way of a copy of the survey. Nothing stops a page from walking or resting on a copy, as the travel page does, or from showing the sky that it finds there.
 
-The proofs start at `App.press`, which an event from the terminal calls at most once. They stop at the survey, the verdict, the reputation, that list and the choice of a bar's color, and say nothing about the words and figures that are drawn. They say what the notebook's figures depend on, and not that they're right. They assume the claims of Stet's libraries, and don't rule out a panic: indexes and the ranges of numbers are checked at run time.
+The proofs start at an event from the terminal, which calls `App.press` at most once. They stop at the survey, the verdict, the reputation, that list and the choice of a bar's color, and say nothing about the words and figures that are drawn. They say what the notebook's figures depend on, and not that they're right. They assume the claims of Stet's libraries, and don't rule out a panic: indexes and the ranges of numbers are checked at run time.
 
 ## What's only tested
 - That nothing on the screen gives the truth away before you stake. The same keys are pressed in pairs of ranges whose heights and pressures differ but whose readings agree, and every screen has to match.
@@ -45,6 +49,7 @@ The proofs start at `App.press`, which an event from the terminal calls at most 
 - That the stake page's advice prints that list, warns about the weather just when it should, and fits the screen.
 - That a range has 16 bundles, all within reach, and that each pass is at most 28 m above the next lower one.
 - That the game takes no keys while the window is too small, that its advice stops when there's no time to follow it, and that a boiling is only called a measure of the drift if it is one.
+- That Esc and a key that arrive together are reported as that key with Alt, and close the page.
 - That five days are enough to reach every pass.
 - Which key walks which way or opens which page, what you can see, the routes, and the figures, bars and charts on the pages.
 

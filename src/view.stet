@@ -1,6 +1,6 @@
 // Puts the current page in the middle of the terminal, and passes keys to the app.
 import extra/term_ui as ui
-import extra/tui { Frame }
+import extra/tui { Event, Frame, Key }
 import ./app { App }
 import ./field_page
 import ./help_page
@@ -25,6 +25,16 @@ fn ask_for_room() {
   })
 }
 
+// A terminal sends Alt and a key just as it sends Esc and then that key, so both count as Esc
+// alone.
+fn key_of(event: Event) -> Key? {
+  match event {
+    :key(key, :plain) => key
+    :key(_, mods) if mods.has_alt => :escape
+    else => none
+  }
+}
+
 fn play(edit app: App) {
   ui.on_event(event => {
     claim App.press.calls.size <= 1
@@ -32,7 +42,7 @@ fn play(edit app: App) {
     // A key with Alt, or any other modifier, never reaches the game as anything but Esc.
     claim before App.press(_, pressed) { pressed is :escape or event is :key(_, :plain) }
 
-    :key(key, :plain) = event else return false
+    key = key_of(event) else return false
     if not app.has_quit { app.press(key) }
     if app.has_quit { ui.quit() }
     true

@@ -29,7 +29,13 @@ fn main() {
   wait_for(terminal, edit screen, "Your commission")
   terminal.add(" ".bytes)
   wait_for(terminal, edit screen, "Day 1 of 5")
-  terminal.add("b".bytes)
+
+  // Alt-b only closes the stake page.
+  terminal.add("s".bytes)
+  wait_for(terminal, edit screen, "Stake your reputation")
+  terminal.add("\x1bbn".bytes)
+  wait_for(terminal, edit screen, "The pages are blank.")
+  terminal.add("nb".bytes)
   wait_for(terminal, edit screen, "The water boils at 96.22")
   terminal.add("s2\r".bytes)
   wait_for(terminal, edit screen, "Wind Gap is the lowest pass.")
