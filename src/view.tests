@@ -94,6 +94,15 @@ test "travel walks back to a camp, as the arrows would" {
   expect screen_after("lblltjjt") == screen_after("lbll")
 }
 
+test "the travel page doesn't forecast the storm that she would walk into" {
+  var app = App(88)
+  screen = render(edit app, " rrrrrt")
+  expect screen.contains("It's 11:00") and app.trip.sky() is :rain
+  expect screen.lines().has(" You would arrive at 12:00.")
+  expect not screen.lower_ascii().contains("storm")
+  expect render(edit app, "\r").contains("12:00") and app.trip.sky() is :storm
+}
+
 test "nightfall stops a journey, and she can't start one in the dark" {
   late = "r".repeat(13) + "lllltj"
   expect screen_after(late).contains("Night will stop you")
