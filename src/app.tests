@@ -4,26 +4,29 @@ import ./page
 import ./surveyors
 import ./view
 
-table Move   | keys: Str {
-  north      | "kkkk"
-  east       | "lll"
-  south      | "jj"
-  west       | "hhh"
-  boil       | "b"
-  gather     | "g"
-  rest       | "r"
-  idle       | "rrrrrrrrrrrrrrr"
-  fetch_wood | "t\rg"
-  revisit    | "tjj\rb"
-  browse     | "nkkjn"
-  waver      | "s2js"
-  read_help  | "? "
-  stake      | "sj\rnn"
-  next_range | "a"
+pub table Move | keys: Str {
+  north        | "kkkk"
+  east         | "lll"
+  south        | "jj"
+  west         | "hhh"
+  boil         | "b"
+  gather       | "g"
+  rest         | "r"
+  idle         | "rrrrrrrrrrrrrrr"
+  fetch_wood   | "t\rg"
+  revisit      | "tjj\rb"
+  browse       | "nkkjn"
+  waver        | "s2js"
+  read_help    | "? "
+  stake        | "sj\rnn"
+  next_range   | "a"
 }
 
 // A game that has got as far as `trip`, and shows the map.
 pub fn playing(trip: Expedition) -> App { App { trip, page: :field, message: surroundings(trip) } }
+
+// The same page and message, over another survey.
+pub fn with_trip(game: App, trip: Expedition) -> App { App { ..game, trip } }
 
 pub fn key_for(char: Char) -> Key {
   if char == '\r' { :enter } else { :char(char) }

@@ -35,6 +35,23 @@ pub fn twin_of(trip: Expedition, readings: [Reading], edit rng: Rng) -> Expediti
   }
 }
 
+// `trip` under the weather that `real` has had so far, and this sky and pressure in every later
+// hour.
+pub fn with_future(
+  trip: Expedition,
+  real: Expedition,
+  sky: Sky,
+  pressure: thermometer.Pressure,
+) -> Expedition {
+  var weather = copy real.weather
+  for hour in real.time / 60 + 1..calendar.hour_count {
+    weather.skies[hour] = sky
+    weather.pressures[hour] = pressure
+  }
+
+  Expedition { ..trip, weather }
+}
+
 // What the levellers would find.
 pub fn truth_of(trip: Expedition) -> Verdict {
   Expedition { ..trip, staked: :raven }.verdict() else panic("she has staked")

@@ -1,0 +1,89 @@
+// Presses the same keys in games that have had the same weather so far, and differ from the next
+// hour on. Until she stakes, she has to see the same in all of them.
+import extra/term_ui as ui
+import extra/tui { Key, Run }
+import ./app { App, Move, key_for, playing, with_trip }
+import ./expedition { Expedition, moved_to, with_future }
+import ./land { Pass }
+import ./surveyors
+import ./thermometer { Pressure }
+import ./travel
+import ./view
+import ./weather { Sky }
+
+// Each sky, with pressures from far above any real one to far below.
+const futures: List<(Sky, Pressure)> = [
+  (:clear, 10_700),
+  (:fair, 10_300),
+  (:overcast, 10_130),
+  (:rain, 9_950),
+  (:storm, 9_550),
+]
+
+fn screen_of(edit game: App) -> List<List<Run>> {
+  var session = ui.Session.new((80, 24))
+  session.render((edit provider) => with ui.View = edit provider { view.show(edit game) }).runs()
+}
+
+// There's a twin for each future. Each plays on, so a forecast that's kept for later would show
+// too.
+data Games { real: App, twins: List<App> }
+
+fn Games.new(real: App) -> Games { Games { real, twins: List.filled(futures.size, real) } }
+
+fn Games.press(edit self, key: Key) {
+  @real.press(key)
+  screen = screen_of(edit @real)
+  for at, (sky, pressure) in futures {
+    edit twin = @twins[at]
+    twin = with_trip(twin, with_future(twin.trip, @real.trip, sky, pressure))
+    twin.press(key)
+    expect screen_of(edit twin) == screen
+  }
+}
+
+fn Games.play(edit self, keys: Str) {
+  for char in keys.chars { @press(key_for(char)) }
+}
+
+// Opens each page and closes it again, and looks at each way that she could travel.
+fn Games.browse(edit self) {
+  for opener in "tns?q".chars {
+    @press(:char(opener))
+    if @real.page is :travel(_) {
+      for _ in 1..travel.destinations(@real.trip).size { @press(:down) }
+    }
+
+    @press(:escape)
+  }
+}
+
+test "no page forecasts the weather, at any hour of the five days" {
+  set_time_limit(120s)
+  var games = Games(App(88))
+  games.play(" lbt\rgb")
+  while not games.real.trip.is_over() {
+    games.browse()
+    games.play("r")
+  }
+
+  games.browse()
+  games.play("rb")
+}
+
+test "nor does anything that she sees or does on a pass" {
+  set_time_limit(120s)
+  start = each(Expedition(1), surveyors.hasty_survey(3))
+  for pass in Pass.all {
+    var games = Games(playing(moved_to(start, start.land.place_of(pass))))
+    games.play("jkbrb")
+    games.browse()
+    games.play("t\rg")
+  }
+}
+
+test "nor do any other keys, in any range" (seed: Int, moves: List<Move>) {
+  set_time_limit(120s)
+  var games = Games(playing(Expedition(seed)))
+  for move in moves.filter(move => move is not :stake).first_items(10) { games.play(move.keys) }
+}
