@@ -26,6 +26,7 @@ pub fn App.new(seed: Int) -> App {
   claim result.trip.is_start_of(seed)
   claim never uses Expedition.boil
   claim never uses Expedition.stake
+  claim every Expedition.sky(trip) returned _ { trip.time <= result.trip.time }
 
   trip = Expedition(seed)
   App { message: surroundings(trip), trip }
@@ -87,6 +88,9 @@ pub fn App.press(edit self, key: Key) {
   claim before Expedition.boil(trip) { key is :char('b') and identical(trip, old @trip) }
   claim before Expedition.new(_) { old @trip.staked is not none }
   claim never uses Expedition.verdict
+
+  // Any sky that's looked at is that of a time that has come once the key has been pressed.
+  claim every Expedition.sky(trip) returned _ { trip.time <= @trip.time }
 
   match @page {
     :field if @trip.staked is not none => @press_in_verdict(key)

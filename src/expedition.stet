@@ -129,7 +129,11 @@ pub fn Expedition.new(seed: Int) -> Expedition {
   expedition
 }
 
-pub fn Expedition.sky(self) -> Sky { @weather.skies[hour_of(@time)] }
+pub fn Expedition.sky(self) -> Sky {
+  claim result == @weather.skies[@time / 60]
+
+  @weather.skies[hour_of(@time)]
+}
 
 pub fn Expedition.has_seen(self, place: Place) -> Bool { @seen[place.index()] }
 

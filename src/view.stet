@@ -2,6 +2,7 @@
 import extra/term_ui as ui
 import extra/tui { Event, Frame, Key }
 import ./app { App }
+import ./expedition { Expedition }
 import ./field_page
 import ./help_page
 import ./notebook_page
@@ -12,6 +13,11 @@ import ./verdict_page
 
 // She can only play what she can see, so a window that's too small takes no keys.
 pub fn show(edit app: App) {
+  // Only a key moves the clock, so a page can't take a copy on to weather that hasn't come.
+  claim never uses Expedition.walk except [App.press]
+  claim never uses Expedition.rest except [App.press]
+  claim never uses Expedition.gather except [App.press]
+
   ui.with_size((columns, rows) => {
     if columns < page.columns or rows < page.rows { ask_for_room() } else { play(edit app) }
   })
