@@ -13,6 +13,7 @@ None.
 7. Returning to earlier camps pays, and the notebook is honest about how unsure it is.
 8. A bar is green exactly when that pass counts as clearly above mine for making my name, and the advice names exactly the others.
 9. A key pressed with Alt never burns fuel, passes time or stakes.
+10. Until I stake, nothing on the screen depends on weather that hasn't come yet.
 
 ## Other rules that a player would notice
 - Water boils by the straight-line rule that surveyors used: at 100 °C at sea level under 1013 hPa, 1 °C lower for each 300 m, and 0.03 °C lower for each hPa that the weather takes away.

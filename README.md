@@ -30,6 +30,7 @@ A figure such as `2414 ±12` covers the truth about 19 times in 20, and more oft
 - You only have the 4 bundles that you set out with and those that you gathered, 5 at most. Only `g` gathers, one bundle from where you stand, and no deadwood is gathered twice.
 - No key changes or removes a reading, and the notebook holds the same readings. A survey is only replaced by `a` after its verdict, and then by a fresh one in the next range.
 - The same readings and the same Station always get the same corrections, whatever the true heights and weather are. The notebook has the Station's true height.
+- A survey's sky is that of its own hour, and a key never asks for the sky of a time that still hasn't come once the key has done its work.
 - Only Enter on the stake page stakes, on the pass that's chosen there. There's no verdict until then, and staking is final.
 - A key that's reported with Alt can only reach the game as Esc, and Esc changes nothing but the page. So it never burns fuel, passes time or stakes.
 - In every range there's a way from the Station to each pass that crosses no crags, and any two passes differ in height by at least 15 m. So just one is the lowest, and the verdict counts you right exactly when you named it.
@@ -37,12 +38,13 @@ A figure such as `2414 ±12` covers the truth about 19 times in 20, and more oft
 - Each bar on the stake page is given green exactly when its pass is above yours by that same rule, red when it's below by it, and otherwise yellow. The list of passes that aren't ruled out holds exactly the other passes that aren't above by it.
 - A step, a gathering, a boiling and a rest are allowed just when NOTES.md says, and take as long as it says.
 
-The compiler also checks that only the app can boil, stake or make a range, that no key's handler can read a verdict, and that a page can't press a key. So no page or message can get a true height or pressure by way of a copy of the survey. Nothing stops a page from walking or resting on a copy, as the travel page does, or from showing the sky that it finds there.
+The compiler also checks that only the app can boil, stake or make a range, that no key's handler can read a verdict, and that a page can't press a key, walk, rest or gather. So no page or message can get a true height or pressure, or a sky that hasn't come, by way of a copy of the survey. These checks wouldn't notice if src/expedition.stet, which holds the truth, gave it out in some new way.
 
 The proofs start at an event from the terminal, which calls `App.press` at most once. They stop at the survey, the verdict, the reputation, that list and the choice of a bar's color, and say nothing about the words and figures that are drawn. They say what the notebook's figures depend on, and not that they're right. They assume the claims of Stet's libraries, and don't rule out a panic: indexes and the ranges of numbers are checked at run time.
 
 ## What's only tested
 - That nothing on the screen gives the truth away before you stake. The same keys are pressed in pairs of ranges whose heights and pressures differ but whose readings agree, and every screen has to match.
+- That nothing on the screen depends on weather that hasn't come. The same keys are pressed under five other skies and pressures for all later hours, and every screen has to match. Those are swapped in after a range is made, so this wouldn't notice a forecast that was worked out while making it.
 - That the corrections and doubts are right. They agree to the metre with a model that works them out another way, from the same assumptions about the weather.
 - That returning to camps pays, and that the doubts are neither too narrow nor too wide. Scripted surveyors play whole games for this.
 - How far you can trust the stake page when it says that every other pass is "clearly above" yours. It can be wrong.
@@ -51,7 +53,7 @@ The proofs start at an event from the terminal, which calls `App.press` at most 
 - That the game takes no keys while the window is too small, that its advice stops when there's no time to follow it, and that a boiling is only called a measure of the drift if it is one.
 - That Esc and a key that arrive together are reported as that key with Alt, and close the page.
 - That five days are enough to reach every pass.
-- Which key walks which way or opens which page, what you can see, the routes, and the figures, bars and charts on the pages.
+- Which key walks which way or opens which page, what you can see, the routes and their times of arrival, and the figures, bars and charts on the pages.
 
 The tests play a few hundred ranges. These figures were measured once, on the first 3,000 ranges, and the last column on the first 10,000.
 
@@ -74,4 +76,4 @@ The tests play a few hundred ranges. These figures were measured once, on the fi
 | main, app, view, narration | The terminal, the keys and the messages |
 | page, *_page, map_view, chart | Drawing |
 
-Most tests are beside their modules. secrecy, notebook_model, fairness and advice are tests of the whole game, and surveyors has the scripted players.
+Most tests are beside their modules. secrecy, forecasts, notebook_model, fairness and advice are tests of the whole game, and surveyors has the scripted players.

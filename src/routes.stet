@@ -1,5 +1,6 @@
 // The quickest ways over the ground that she has seen.
 import graph
+import ./calendar { Minute }
 import ./expedition { Expedition }
 import ./grid { Direction, Place, places, square_count }
 
@@ -36,6 +37,19 @@ pub fn Routes.to(self, goal: Place) -> Route? {
 pub fn Routes.nearest(self, goals: [Place]) -> Place? {
   costs = goals.filter_map(goal => @paths.cost(goal.index()).map(cost => (goal, cost)))
   costs.min_by(((_, cost)) => cost).map(((goal, _)) => goal)
+}
+
+// When `follow` would get her there, or none if it would stop short. This doesn't try the walk on a
+// copy, which would see weather that hasn't come.
+pub fn arrival(trip: Expedition, route: Route) -> Minute? {
+  var place = trip.place, time = trip.time
+  for direction in route.steps {
+    if calendar.is_dark(time) or time >= calendar.deadline { return none }
+    place = place.toward(direction) else panic("a route stays on the map")
+    time += trip.land.ground(place).minutes else panic("a route avoids the crags")
+  }
+
+  time
 }
 
 // If night falls or her time is up, this returns false and leaves her where she got to.

@@ -49,3 +49,21 @@ test "after a long survey, each route keeps to ground that she has seen, and non
     }
   }
 }
+
+test "the arrival that's foretold is the one that she gets, at any hour of the five days" {
+  set_time_limit(120s)
+  var trip = Expedition(each(1, 88))
+  for _ in 0..each(0..3) { trip.walk(:east) }
+  loop {
+    routes = Routes(trip)
+    for goal in places {
+      route = routes.to(goal) else continue
+      var walked = copy trip
+      has_arrived = follow(edit walked, route)
+      expect arrival(trip, route) == if has_arrived { walked.time } else { none }
+    }
+
+    if trip.is_over() { break }
+    trip.rest()
+  }
+}

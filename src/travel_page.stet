@@ -33,9 +33,7 @@ pub fn draw(trip: Expedition, selected: Size) -> Frame {
   frame
 }
 
-// Tries the walk on a copy, since night may stop it.
 fn outlook(trip: Expedition, goal: Destination) -> Text {
-  var trial = copy trip
-  if not routes.follow(edit trial, goal.route) { return "Night will stop you on the way." }
-  "You would arrive at {calendar.clock_text(trial.time)}."
+  time = routes.arrival(trip, goal.route) else return "Night will stop you on the way."
+  "You would arrive at {calendar.clock_text(time)}."
 }
