@@ -58,17 +58,23 @@ fn Games.browse(edit self) {
   }
 }
 
-test "no page forecasts the weather, at any hour of the five days" {
+// Boils until the fuel is gone, makes a camp, gathers or is refused, and travels near and far.
+const errands = ["bbbbb", "jb", "g", "t\rgg", "tjjjjj\rb"]
+
+test "no page or message forecasts the weather, at any hour of the five days" {
   set_time_limit(120s)
-  var games = Games(App(88))
-  games.play(" lbt\rgb")
-  while not games.real.trip.is_over() {
+  var games = Games(each(App(88), playing(surveyors.hasty_survey(3))))
+  games.play(" ")
+  loop {
     games.browse()
+    for keys in errands {
+      var branch = copy games
+      branch.play(keys)
+    }
+
+    if games.real.trip.is_over() { break }
     games.play("r")
   }
-
-  games.browse()
-  games.play("rb")
 }
 
 test "nor does anything that she sees or does on a pass" {
