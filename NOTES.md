@@ -14,6 +14,9 @@ None.
 8. A bar is green exactly when that pass counts as clearly above mine for making my name, and the advice names exactly the others.
 9. A key pressed with Alt never burns fuel, passes time or stakes.
 10. Until I stake, nothing on the screen depends on weather that hasn't come yet.
+11. The first stop of a plan gives exactly the time, fuel and doubts on its row. So do the later ones, if I see no new ground and don't act by hand.
+12. A stop leaves the survey just as the same steps by hand would.
+13. Planning is free, and tells me nothing of true heights, unseen ground or weather to come.
 
 ## Other rules that a player would notice
 - Water boils by the straight-line rule that surveyors used: at 100 °C at sea level under 1013 hPa, 1 °C lower for each 300 m, and 0.03 °C lower for each hPa that the weather takes away.
@@ -21,13 +24,22 @@ None.
 - She sets out at 06:00 with 4 bundles, and her pack holds 5. A range has 16 more, in its forests, and they don't grow back.
 - Boiling and gathering each take 30 minutes. A reading has the pressure of the hour in which the fire was lit. So a second boiling at a camp in the same hour is averaged with the first, and isn't called a measure of the drift.
 - A step takes 10 minutes along a stream, 15 in a meadow, 20 in a forest, and 30 on scree or a pass. Crags can't be climbed.
-- From 20:00 to 06:00 she can boil, but not walk or gather, and resting sleeps until dawn. Nightfall stops a journey where it is.
+- From 20:00 to 06:00 she can boil, but not walk or gather, and resting sleeps until dawn. Nightfall stops travel (`t`) where it is.
 - At 06:00 after the fifth day she can only read her notebook and stake. From dusk on the fifth day, she's warned that sleeping ends the survey, and is no longer told to come back or to boil in the morning.
 - The pressure is the same all over the range. The sky hints at it, and sets how far she sees. The notebook records the sky and doesn't use it.
 - Crags hide the ground behind them, but not other crags or passes. Travel only crosses ground that she has seen.
 - Each pass is 15 to 28 m above the next lower one. Nothing on the map hints at their order.
 - The notebook assumes how large and how slow weather's swings usually are, which is the same in every game. Before any return or Station reading it corrects nothing, and long after one its correction fades to nothing.
 - The doubts on the heights are cautious: after many returns to camps, they cover the truth far more often than the stated 19 times in 20.
+- She can plan by day or night, until her time is up or she has staked. A plan has up to eight stops, and each range begins with none. Closing the page keeps it.
+- Each stop starts where the one before leaves her, and takes the quickest way over ground that she has seen. If night stops its walk or its gathering, she sleeps there until dawn and goes on by the same way. Boiling doesn't wait for dawn.
+- A stop for deadwood takes the nearest that she has seen and that no earlier stop takes, even on the spot.
+- A stop isn't added if the plan is full, there's no such camp yet, she knows no way there or to any deadwood, she'd have no fuel to boil or no room to gather, or it would mean sleeping through the last night. The page gives the first of those reasons that applies.
+- The plan page compares the passes with one choice, and opens on the same one as the stake page. Today's differences are at the top. Each row has what and where, when the boiling, gathering or rest begins, the fuel left after it, and the doubt that each difference would then have, or a dash if either pass would have no reading. It never guesses a reading or a difference.
+- A stop's place that has no name is given in squares from where she stands, such as `2N 3E`.
+- The rows are always worked out afresh. So after she acts by hand or sees new ground, "on the spot" and "the nearest deadwood" may be other places, and a stop may come sooner.
+- The first stop that has become impossible stays, and shows why. It and those after it show no figures, nothing can be added after them, and Enter won't start it.
+- Enter carries out the first stop alone, takes it off the plan, and shows the map with that action's usual message. It uses or gains one bundle at most, and with no stops it does nothing.
 - She may stake at any time, on any pass, even one that she never found.
 - A pass is clearly above hers if its lead is larger than its doubt, and the doubt is 100 m or less. On the stake page its difference and its bar are then green. They're red by the same rule the other way, and otherwise yellow.
 - Once she has boiled on her choice, the advice names the other passes that aren't green, with those that have no reading, as not ruled out. If there are none, it says that every other pass is "clearly above" hers. It warns that the weather alone could have made the lead just when a yellow difference is larger than its doubt, either way.
