@@ -5,7 +5,7 @@
 // she boils twice in one place, the difference is drift. That's a *tie*. The notebook draws the
 // likeliest smooth curve of drift that agrees with all the ties, and takes it off each reading.
 // Surveyors call the method least-squares collocation, and statisticians a Gaussian process.
-import ./calendar { Hour }
+import ./calendar { Hour, Minute }
 import ./grid { Place }
 import ./reading { Reading }
 
@@ -19,6 +19,9 @@ pub data Benchmark { place: Place, height: Int }
 
 // The truth is within `doubt` of `metres` about 19 times in 20.
 pub data Estimate { metres: Int, doubt: Size }
+
+// Where and when she means to light a fire.
+pub data Boiling { place: Place, time: Minute }
 
 // One part of a sum of drifts. If it's the drift in a reading, it includes the thermometer's error
 // at that boiling, and `reading` says which.
@@ -74,6 +77,16 @@ pub fn Notebook.height(self, place: Place) -> Estimate? {
 pub fn Notebook.rise(self, from: Place, to: Place) -> Estimate? {
   (start, end) = (try @first_at(from), try @first_at(to))
   corrected(@raw_rise(start, end), @estimate(@change(start, end)))
+}
+
+// The doubt that `rise` would have after these boilings too. A doubt depends only on where and when
+// she boils, so any temperature and sky will do for them, as long as nothing else leaves here.
+pub fn Notebook.doubt_after(self, boilings: [Boiling], from: Place, to: Place) -> Size? {
+  blanks = boilings.map(boiling => {
+    Reading { place: boiling.place, time: boiling.time, temperature: 10_000, sky: :fair }
+  })
+
+  Notebook(@readings + blanks, @benchmark).rise(from, to)?.doubt
 }
 
 // The ties make all the readings at a place agree once they're corrected, so any of them will do.

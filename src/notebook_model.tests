@@ -4,10 +4,11 @@
 // statisticians call universal kriging.
 import ./calendar { Hour, Minute }
 import ./grid { Place }
-import ./notebook { Benchmark, Estimate, Notebook }
+import ./notebook { Benchmark, Boiling, Estimate, Notebook }
 import ./reading { Reading }
 import ./surveyors
 import ./thermometer { Height, Temperature }
+import ./weather { Sky }
 
 // A sum of true heights and of the weather's drifts, each with a sign.
 data Question { heights: List<(Place, F64)> = [], drifts: List<(Hour, F64)> = [] }
@@ -128,4 +129,26 @@ test "so do those of any readings, in any order" (
 
   known = Benchmark { place: Place { x: 0, y: 0 }, height: station_height }
   expect_agreement(Notebook(readings, known), from, to)
+}
+
+test "a doubt that's foretold is the one that she gets, whatever the kettle then reads" (
+  entries: List<(Spot, Minute, Temperature, Sky)>,
+  station_height: Height,
+) {
+  readings = entries.first_items(20).map(((x, time, temperature, sky)) => {
+    Reading { place: Place { x, y: 0 }, time, temperature, sky }
+  })
+
+  known = Benchmark { place: Place { x: 0, y: 0 }, height: station_height }
+  spots = List.filled_by(4, x => Place { x, y: 0 })
+  later = Notebook(readings, known)
+  for taken in 0..=readings.size {
+    earlier = Notebook(readings[..taken], known)
+    boilings = readings[taken..].map(entry => Boiling { place: entry.place, time: entry.time })
+    for from in spots {
+      for to in spots {
+        expect earlier.doubt_after(boilings, from, to) == later.rise(from, to)?.doubt
+      }
+    }
+  }
 }
