@@ -18,7 +18,7 @@ pub const starting_fuel = 4
 pub const pack_size = 5
 pub const gathering_minutes = 30
 pub const boiling_minutes = 30
-const resting_minutes = 60
+pub const resting_minutes = 60
 
 // How many squares further she sees from a pass.
 const view_from_pass = 3

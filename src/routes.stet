@@ -10,9 +10,11 @@ pub data Route { steps: List<Direction>, minutes: Int }
 pub type Routes { paths: graph.ShortestPaths }
 
 // The routes from where she stands.
-pub fn Routes.new(trip: Expedition) -> Routes {
+pub fn Routes.new(trip: Expedition) -> Routes { Routes.starting_at(trip, trip.place) }
+
+pub fn Routes.starting_at(trip: Expedition, start: Place) -> Routes {
   var search = graph.Search.new(square_count)
-  search.start([graph.Step { to: trip.place.index(), cost: 0 }])
+  search.start([graph.Step { to: start.index(), cost: 0 }])
   while search.next() is some((index, _)) {
     for direction in Direction.all {
       next = places[index].toward(direction) else continue

@@ -1,0 +1,134 @@
+// The stops that she means to make, and where and when each would happen. This is all worked out
+// from the map and the clock. Trying a stop on a copy of the survey would see weather that hasn't
+// come.
+import ./calendar { Minute }
+import ./expedition { Expedition, boiling_minutes, gathering_minutes, pack_size, resting_minutes }
+import ./grid { Direction, Place }
+import ./routes { Routes }
+
+pub const max_stops = 8
+
+// Only `boil_at` names its place. The others depend on where the stop before leaves her.
+pub type Stop = boil_at(Place) | boil | gather | rest
+
+pub fn Stop.is_boiling(self) -> Bool { self is :boil_at(_) | :boil }
+
+// Why a stop can't be added, or can no longer be made.
+pub table Obstacle | message: Str {
+  plan_full        | "A plan holds no more than {max_stops} stops."
+  blocked          | "Nothing can follow a stop that has become impossible."
+  no_camp          | "You have no camp with that letter."
+  no_way           | "You know no way there."
+  no_deadwood      | "You know the way to no more deadwood."
+  no_fuel          | "You'd have no fuel to boil."
+  no_room          | "Your pack would be full."
+  last_night       | "It would mean sleeping through the last night."
+}
+
+// A stop as it would go. She takes `steps` to `place`, and the boiling, gathering or rest lasts
+// from `begins` to `ends`, and leaves her `fuel`.
+pub data Leg {
+  stop: Stop,
+  steps: List<Direction>,
+  place: Place,
+  begins: Minute,
+  ends: Minute,
+  fuel: Int,
+}
+
+// There's a leg for each stop up to the first that's impossible, and `obstacle` says why that is.
+pub data Schedule { legs: List<Leg>, obstacle: Obstacle? = none }
+
+pub type Plan { pub readonly stops: List<Stop> = [] }
+
+pub fn Plan.new() -> Plan { Plan {} }
+
+pub fn Plan.add(edit self, trip: Expedition, stop: Stop) {
+  if @stops.size == max_stops { fail Obstacle.plan_full }
+  schedule = @schedule(trip)
+  if schedule.obstacle is not none { fail Obstacle.blocked }
+  _ = next_leg(trip, schedule.legs, stop)
+  @stops.push(stop)
+}
+
+pub fn Plan.remove_last(edit self) { _ = @stops.pop() }
+
+pub fn Plan.schedule(self, trip: Expedition) -> Schedule {
+  var legs = List<Leg>()
+  for stop in @stops {
+    leg = next_leg(trip, legs, stop) catch obstacle { return Schedule { legs, obstacle } }
+    legs.push(leg)
+  }
+
+  Schedule { legs }
+}
+
+fn next_leg(trip: Expedition, earlier: [Leg], stop: Stop) -> Leg {
+  (start, time, had) = match earlier.last() {
+    some(last) => (last.place, last.ends, last.fuel)
+    none => (trip.place, trip.time, trip.fuel)
+  }
+
+  steps = way_to(trip, earlier, start, stop)
+  fuel = fuel_after(had, stop)
+  (place, arrival) = end_of_walk(trip, start, time, steps)
+  begins = if stop is :gather { first_light(arrival) } else { arrival }
+  ends = match stop {
+    :boil_at(_) | :boil => begins + boiling_minutes
+    :gather => begins + gathering_minutes
+    :rest if calendar.is_dark(begins) => first_light(begins)
+    :rest => begins + resting_minutes
+  }
+
+  Leg { stop, steps, place, begins, ends, fuel }
+}
+
+fn way_to(trip: Expedition, earlier: [Leg], start: Place, stop: Stop) -> List<Direction> {
+  ways = Routes.starting_at(trip, start)
+  goal = match stop {
+    :boil_at(place) => place
+    :gather => ways.nearest(deadwood_left(trip, earlier)) else fail Obstacle.no_deadwood
+    :boil | :rest => start
+  }
+
+  route = ways.to(goal) else fail Obstacle.no_way
+  route.steps
+}
+
+// This includes what she hasn't seen, to which there's never a route.
+fn deadwood_left(trip: Expedition, earlier: [Leg]) -> List<Place> {
+  trip.land.deadwood.filter(place => {
+    trip.has_deadwood(place) and not earlier.any(leg => leg.stop is :gather and leg.place == place)
+  })
+}
+
+fn fuel_after(fuel: Int, stop: Stop) -> Int {
+  match stop {
+    :boil_at(_) | :boil => if fuel > 0 { fuel - 1 } else { fail Obstacle.no_fuel }
+    :gather => if fuel < pack_size { fuel + 1 } else { fail Obstacle.no_room }
+    :rest => fuel
+  }
+}
+
+// Where and when these steps end, if she sleeps wherever night stops her.
+fn end_of_walk(
+  trip: Expedition,
+  start: Place,
+  departure: Minute,
+  steps: [Direction],
+) -> (Place, Minute) {
+  var place = start, time = departure
+  for direction in steps {
+    place = place.toward(direction) else panic("a route stays on the map")
+    minutes = trip.land.ground(place).minutes else panic("a route avoids the crags")
+    time = first_light(time) + minutes
+  }
+
+  (place, time)
+}
+
+// This time if it's day, and otherwise the next dawn.
+fn first_light(time: Minute) -> Minute {
+  if calendar.is_past_last_dusk(time) { fail Obstacle.last_night }
+  if calendar.is_dark(time) { calendar.next_dawn(time) } else { time }
+}
