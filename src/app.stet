@@ -4,15 +4,25 @@ import ./expedition { Expedition }
 import ./grid { Direction }
 import ./land { Pass }
 import ./narration { surroundings }
+import ./plan { Obstacle, Plan, Stop }
 import ./routes
 import ./standings
 import ./travel
 
-// A page with a list holds what's selected. Once she has staked, `field` shows the verdict.
-pub type Page = field | notebook(Size) | travel(Size) | stake(Pass) | help | quitting
+// A page with a list holds what's selected, and the plan page also holds why the last stop wasn't
+// added. Once she has staked, `field` shows the verdict.
+pub type Page =
+  | field
+  | notebook(Size)
+  | travel(Size)
+  | plan(Pass, Obstacle?)
+  | stake(Pass)
+  | help
+  | quitting
 
 pub type App {
   pub readonly trip: Expedition,
+  pub readonly plan: Plan = Plan(),
   pub readonly page: Page = :help,
   pub readonly message: Text,
   pub readonly has_quit: Bool = false,
@@ -98,6 +108,9 @@ pub fn App.press(edit self, key: Key) {
     :notebook(_) if key is :escape | :enter | :char('n' | 'q') => @page = :field
     :notebook(selected) => @page = :notebook(moved(selected, key, @trip.readings.size))
     :travel(selected) => @press_in_travel(key, selected)
+    :plan(choice, _) => @press_in_plan(key, choice) catch obstacle {
+      @page = :plan(choice, obstacle)
+    }
     :stake(choice) => @press_in_stake(key, choice)
     :quitting if key is :char('y') => @has_quit = true
     :help | :quitting => @page = :field
@@ -115,6 +128,49 @@ fn App.press_in_stake(edit self, key: Key, choice: Pass) {
     else => @page = :stake(Pass.all[moved(Int(choice), key, Pass.all.size)])
   }
 }
+
+fn App.press_in_plan(edit self, key: Key, choice: Pass) {
+  match key {
+    :escape | :char('p' | 'q') => {
+      @page = :field
+      return
+    }
+    :backspace => @plan.remove_last()
+    :char('x') => @plan = Plan()
+    else => if stop_for(@trip, key) is some(stop) { @plan.add(@trip, stop) }
+  }
+
+  @page = :plan(beside(choice, key), none)
+}
+
+// The stop that this key adds to a plan, if it's one of those that do.
+fn stop_for(trip: Expedition, key: Key) -> Stop? {
+  match key {
+    :char('0') => :boil_at(trip.land.station)
+    :char(digit) if digit is '1'..='5' => :boil_at(trip.land.passes[Int(digit) - Int('1')])
+    :char(letter) if letter is 'A'..='Z' => {
+      :boil_at(narration.camps(trip).get(Int(letter) - Int('A')) else fail Obstacle.no_camp)
+    }
+    :char('b') => :boil
+    :char('g') => :gather
+    :char('r') => :rest
+    else => none
+  }
+}
+
+// The choice among the passes, from west to east, after this key.
+fn beside(choice: Pass, key: Key) -> Pass {
+  way = direction_of(key) else return choice
+  Pass.all.get(Int(choice) + way.dx) else choice
+}
+
+fn App.open_plan(edit self) {
+  @trip.need_time()
+  @page = :plan(first_choice(@trip), none)
+}
+
+// The pass that the stake page and the plan page open on.
+fn first_choice(trip: Expedition) -> Pass { standings.favorite(trip) else :raven }
 
 fn App.press_in_verdict(edit self, key: Key) {
   match key {
@@ -181,7 +237,8 @@ fn App.press_in_field(edit self, key: Key) {
     }
     :char('t') => @open_travel()
     :char('n') => @open_notebook()
-    :char('s') => @page = :stake(standings.favorite(@trip) else :raven)
+    :char('p') => @open_plan()
+    :char('s') => @page = :stake(first_choice(@trip))
     :char('?') => @page = :help
     :char('q') => @page = :quitting
     else => {}

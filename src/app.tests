@@ -29,7 +29,11 @@ pub fn playing(trip: Expedition) -> App { App { trip, page: :field, message: sur
 pub fn with_trip(game: App, trip: Expedition) -> App { App { ..game, trip } }
 
 pub fn key_for(char: Char) -> Key {
-  if char == '\r' { :enter } else { :char(char) }
+  match char {
+    '\r' => :enter
+    '\x7f' => :backspace
+    else => :char(char)
+  }
 }
 
 fn first_map(seed: Int) -> Text { view.current_page(playing(Expedition(seed))).text() }

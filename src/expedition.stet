@@ -287,7 +287,7 @@ pub proof fn corrections_use_only_readings(one: Expedition, other: Expedition) {
   }
 }
 
-fn Expedition.need_time(self) {
+pub fn Expedition.need_time(self) {
   if @staked is not none { fail Refusal.already_staked }
   if @is_over() { fail Refusal.too_late }
 }

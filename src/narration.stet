@@ -21,10 +21,14 @@ pub fn camps(trip: Expedition) -> List<Place> {
 pub fn camp_letter(number: Size) -> Char { Char(u8('A') + u8(number)) }
 
 pub fn place_name(trip: Expedition, place: Place) -> Text {
+  proper_name(trip, place) else trip.land.ground(place).title
+}
+
+// Only the Station, the passes and her camps have one.
+pub fn proper_name(trip: Expedition, place: Place) -> Text? {
   if place == trip.land.station { return "Station" }
   if trip.land.pass_at(place) is some(pass) { return pass.title }
-  if camps(trip).find(place) is some(number) { return "Camp {camp_letter(number)}" }
-  trip.land.ground(place).title
+  "Camp {camp_letter(try camps(trip).find(place))}"
 }
 
 // The one character that stands for a place where she has boiled.

@@ -25,9 +25,9 @@ pub fn paragraph(edit frame: Frame, top: Int, text: Str, style: Style = plain) -
   top + lines.size
 }
 
-// Lists each key, and what it does, on the last row.
-pub fn key_help(edit frame: Frame, keys: [(Str, Str)]) {
-  frame.put(1, rows - 1, "", plain)
+// Lists each key, and what it does, on one row.
+pub fn key_help(edit frame: Frame, keys: [(Str, Str)], row: Int = rows - 1) {
+  frame.put(1, row, "", plain)
   for (key, action) in keys {
     frame.append(key, accent)
     frame.append(" {action}  ", faint)

@@ -4,6 +4,8 @@
 import ./calendar { Minute }
 import ./expedition { Expedition, boiling_minutes, gathering_minutes, pack_size, resting_minutes }
 import ./grid { Direction, Place }
+import ./land { Pass }
+import ./notebook { Boiling }
 import ./routes { Routes }
 
 pub const max_stops = 8
@@ -61,6 +63,16 @@ pub fn Plan.schedule(self, trip: Expedition) -> Schedule {
   }
 
   Schedule { legs }
+}
+
+// The doubt on how far `pass` is above `base` after these legs, or none if either would still have
+// no reading.
+pub fn doubt_after(trip: Expedition, legs: [Leg], base: Pass, pass: Pass) -> Size? {
+  boilings = legs
+    .filter(leg => leg.stop.is_boiling())
+    .map(leg => { Boiling { place: leg.place, time: leg.begins } })
+
+  trip.notebook().doubt_after(boilings, trip.land.place_of(base), trip.land.place_of(pass))
 }
 
 fn next_leg(trip: Expedition, earlier: [Leg], stop: Stop) -> Leg {

@@ -7,6 +7,7 @@ import ./field_page
 import ./help_page
 import ./notebook_page
 import ./page
+import ./plan_page
 import ./stake_page
 import ./travel_page
 import ./verdict_page
@@ -76,6 +77,7 @@ pub fn current_page(app: App) -> Frame {
     :stake(choice) => stake_page.draw(app.trip, choice)
     :field => field_page.draw(app.trip, app.message)
     :travel(selected) => travel_page.draw(app.trip, selected)
+    :plan(choice, refusal) => plan_page.draw(app.trip, app.plan, choice, refusal)
     :notebook(selected) => notebook_page.draw(app.trip, selected)
   }
 }
