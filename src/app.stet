@@ -60,8 +60,34 @@ pub fn App.press(edit self, key: Key) {
     }
   }
 
-  // Before it, `b` on the map boils once if she can, and no other key takes a reading or any fuel.
-  claim if old @trip.staked is none {
+  // Before it, Enter on the plan page makes the first stop, if that has a row of figures. So it
+  // takes one reading at most, and uses or gains one bundle at most.
+  claim if old @trip.staked is none and old @page is :plan(_, _) and key is :enter {
+    if (old @plan).schedule(old @trip).legs.first() is some(leg) {
+      @page is :field
+        and @plan.stops == (old @plan).stops[1..]
+        and leg.stop == (old @plan).stops[0]
+        and @trip.place == leg.place
+        and @trip.time == leg.ends
+        and @trip.fuel == leg.fuel
+        and if leg.stop is :boil_at(_) | :boil {
+          @trip.fuel == old @trip.fuel - 1
+            and @trip.readings.size == old @trip.readings.size + 1
+            and @trip.readings.last() is some(entry)
+            and entry.place == leg.place
+            and entry.time == leg.begins
+        } else {
+          @trip.fuel == old @trip.fuel + if leg.stop is :gather { 1 } else { 0 }
+            and @trip.readings == old @trip.readings
+        }
+    } else {
+      identical(self, old self)
+    }
+  }
+
+  // Apart from that, `b` on the map boils once if she can, and no other key takes a reading or any
+  // fuel.
+  claim if old @trip.staked is none and not (old @page is :plan(_, _) and key is :enter) {
     if old @page is :field
         and key is :char('b')
         and old @trip.fuel > 0
@@ -76,9 +102,10 @@ pub fn App.press(edit self, key: Key) {
     }
   }
 
-  // Only `g` on the map adds fuel, and no more than one bundle.
+  // Only `g` on the map or Enter on the plan page adds fuel, and no more than one bundle.
   claim if old @trip.staked is none and @trip.fuel > old @trip.fuel {
-    old @page is :field and key is :char('g') and @trip.fuel == old @trip.fuel + 1
+    ((old @page is :field and key is :char('g')) or (old @page is :plan(_, _) and key is :enter))
+      and @trip.fuel == old @trip.fuel + 1
   }
 
   // Enter stakes on the pass that's chosen, and no other key stakes.
@@ -95,7 +122,12 @@ pub fn App.press(edit self, key: Key) {
 
   // No key finds anything out from a copy of the survey.
   claim Expedition.boil.calls.size <= 1
-  claim before Expedition.boil(trip) { key is :char('b') and identical(trip, old @trip) }
+  claim before Expedition.boil(trip) {
+    (key is :char('b') and identical(trip, old @trip))
+      or (key is :enter and old @page is :plan(_, _))
+  }
+
+  claim every Expedition.boil(_) returned entry { @trip.readings == old @trip.readings + [entry] }
   claim before Expedition.new(_) { old @trip.staked is not none }
   claim never uses Expedition.verdict
 
@@ -108,9 +140,7 @@ pub fn App.press(edit self, key: Key) {
     :notebook(_) if key is :escape | :enter | :char('n' | 'q') => @page = :field
     :notebook(selected) => @page = :notebook(moved(selected, key, @trip.readings.size))
     :travel(selected) => @press_in_travel(key, selected)
-    :plan(choice, _) => @press_in_plan(key, choice) catch obstacle {
-      @page = :plan(choice, obstacle)
-    }
+    :plan(choice, _) => @press_in_plan(key, choice)
     :stake(choice) => @press_in_stake(key, choice)
     :quitting if key is :char('y') => @has_quit = true
     :help | :quitting => @page = :field
@@ -131,16 +161,38 @@ fn App.press_in_stake(edit self, key: Key, choice: Pass) {
 
 fn App.press_in_plan(edit self, key: Key, choice: Pass) {
   match key {
-    :escape | :char('p' | 'q') => {
-      @page = :field
-      return
+    :escape | :char('p' | 'q') => @page = :field
+    :enter => @make_first_stop() catch _ { panic("a stop that has a leg can be made") }
+    else => {
+      refusal = @change_plan(key)
+      @page = :plan(beside(choice, key), refusal)
     }
+  }
+}
+
+// Returns the reason if a stop isn't added.
+fn App.change_plan(edit self, key: Key) -> Obstacle? {
+  match key {
     :backspace => @plan.remove_last()
     :char('x') => @plan = Plan()
-    else => if stop_for(@trip, key) is some(stop) { @plan.add(@trip, stop) }
+    else => @plan.add(@trip, try stop_for(@trip, key)) catch obstacle { return obstacle }
   }
 
-  @page = :plan(beside(choice, key), none)
+  none
+}
+
+// Does nothing if there's no stop, or if the first has become impossible.
+fn App.make_first_stop(edit self) {
+  schedule = @plan.schedule(@trip)
+  leg = schedule.legs.first() else return
+  @plan.remove_first()
+  @page = :field
+  plan.approach(edit @trip, leg)
+  match leg.stop {
+    :boil_at(_) | :boil => @boil()
+    :gather => @gather()
+    :rest => @rest()
+  }
 }
 
 // The stop that this key adds to a plan, if it's one of those that do.
@@ -222,19 +274,9 @@ fn App.press_in_field(edit self, key: Key) {
   }
 
   match key {
-    :char('b') => {
-      entry = @trip.boil()
-      @message = narration.boiling(@trip, entry)
-    }
-    :char('g') => {
-      @trip.gather()
-      @message = "You tie up a bundle of dry wood. {surroundings(@trip)}"
-    }
-    :char('r') => {
-      since = @trip.time
-      @trip.rest()
-      @message = "You rest for {narration.duration(@trip.time - since)}. {surroundings(@trip)}"
-    }
+    :char('b') => @boil()
+    :char('g') => @gather()
+    :char('r') => @rest()
     :char('t') => @open_travel()
     :char('n') => @open_notebook()
     :char('p') => @open_plan()
@@ -243,4 +285,20 @@ fn App.press_in_field(edit self, key: Key) {
     :char('q') => @page = :quitting
     else => {}
   }
+}
+
+fn App.boil(edit self) {
+  entry = @trip.boil()
+  @message = narration.boiling(@trip, entry)
+}
+
+fn App.gather(edit self) {
+  @trip.gather()
+  @message = "You tie up a bundle of dry wood. {surroundings(@trip)}"
+}
+
+fn App.rest(edit self) {
+  since = @trip.time
+  @trip.rest()
+  @message = "You rest for {narration.duration(@trip.time - since)}. {surroundings(@trip)}"
 }

@@ -55,6 +55,8 @@ pub fn Plan.add(edit self, trip: Expedition, stop: Stop) {
 
 pub fn Plan.remove_last(edit self) { _ = @stops.pop() }
 
+pub fn Plan.remove_first(edit self) { _ = @stops.remove(0) }
+
 pub fn Plan.schedule(self, trip: Expedition) -> Schedule {
   var legs = List<Leg>()
   for stop in @stops {
@@ -73,6 +75,21 @@ pub fn doubt_after(trip: Expedition, legs: [Leg], base: Pass, pass: Pass) -> Siz
     .map(leg => { Boiling { place: leg.place, time: leg.begins } })
 
   trip.notebook().doubt_after(boilings, trip.land.place_of(base), trip.land.place_of(pass))
+}
+
+// Takes her to where and when the first leg of a schedule begins. She keeps to its steps even if
+// she sees a quicker way, so that the row that she read comes true.
+pub fn approach(edit trip: Expedition, leg: Leg) {
+  for direction in leg.steps {
+    sleep_if_dark(edit trip)
+    trip.walk(direction)
+  }
+
+  if leg.stop is :gather { sleep_if_dark(edit trip) }
+}
+
+fn sleep_if_dark(edit trip: Expedition) {
+  if calendar.is_dark(trip.time) { trip.rest() }
 }
 
 fn next_leg(trip: Expedition, earlier: [Leg], stop: Stop) -> Leg {

@@ -108,7 +108,11 @@ fn draw_keys(edit frame: Frame) {
   ]
   page.key_help(edit frame, boiling, page.rows - 3)
   page.key_help(edit frame, others, page.rows - 2)
-  page.key_help(edit frame, [("←→", "compare with another pass"), ("Esc", "back")])
+  page.key_help(edit frame, [
+    ("←→", "compare with another pass"),
+    ("Enter", "carry out the first stop"),
+    ("Esc", "back"),
+  ])
 }
 
 table action_name(stop: Stop) -> Str {

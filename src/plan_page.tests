@@ -71,6 +71,42 @@ test "fetching wood between two boilings shows the night and the doubt that it w
   ]
 }
 
+test "Enter makes the first stop alone, and each gives what its row said" {
+  var game = game_after(1000, tour)
+  map = game.send("p25\r")
+  expect map.contains("@2") and map.contains("Day 3 of 5, 11:25") and map.contains("1/5")
+  expect map.contains("The water boils at") and game.trip.readings.size == 6
+  expect game.send("n").contains(" 6  Day 3 10:55  Wind Gap")
+  expect rows(game.send("np")) == [the_notch]
+
+  later = game.send("\r")
+  expect later.contains("Day 3 of 5, 19:30") and later.contains("0/5")
+  expect rows(game.send("p")) == no_stops
+  stakes = words_of(game.send("ps5"))
+  expect ["+35 ±95 ", "-43 ±70 ", "+10 ±51 ", "+52 ±21 "].all(figure => stakes.contains(figure))
+}
+
+test "a stop that she has made impossible by hand shows why, and Enter won't start it" {
+  var game = game_after(1000, "{tour}p25{escape}")
+  screen = game.send("bp")
+  expect rows(screen)[0].starts_with("Boil at Wind Gap Day 3 10:55 0/5 ±")
+  expect rows(screen)[1..] == ["Boil at The Notch You'd have no fuel to boil."]
+  refused = game.send("g")
+  expect rows(refused) == rows(screen)
+  expect message(refused) == "Not added. Nothing can follow a stop that has become impossible."
+
+  _ = game.send(escape)
+  stuck = game.send("bp")
+  expect rows(stuck) == ["Boil at Wind Gap You'd have no fuel to boil.", "Boil at The Notch"]
+  expect game.send("\r") == stuck
+}
+
+test "with no stops, Enter does nothing" {
+  var game = game_after(1, each("p", "p1"))
+  screen = game.send("")
+  expect game.send("\r") == screen
+}
+
 test "with no readings every doubt is a dash, and Alt-Enter only closes the page" {
   var game = game_after(1, "p")
   expect message(game.send("1")) == "Not added. You know no way there."
