@@ -16,6 +16,8 @@ pub table Move | keys: Str {
   fetch_wood   | "t\rg"
   revisit      | "tjj\rb"
   browse       | "nkkjn"
+  plan_ahead   | "pgbr0A1l\x7fp"
+  follow_plan  | "pb\r"
   waver        | "s2js"
   read_help    | "? "
   stake        | "sj\rnn"

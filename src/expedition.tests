@@ -10,6 +10,20 @@ fn at(place: Place) -> Expedition { moved_to(Expedition(1), place) }
 // Puts her somewhere else, in no time.
 pub fn moved_to(trip: Expedition, place: Place) -> Expedition { Expedition { ..trip, place } }
 
+// With nothing left to see, no route can change.
+pub fn with_all_seen(trip: Expedition) -> Expedition {
+  Expedition { ..trip, seen: [true; square_count] }
+}
+
+// Compares all that can change in a survey. Generators can't be compared, but what they draw can.
+pub fn is_same_survey(one: Expedition, other: Expedition) -> Bool {
+  var slips = copy one.slips, other_slips = copy other.slips
+  (one.seed, one.place, one.time, one.fuel, one.staked)
+      == (other.seed, other.place, other.time, other.fuel, other.staked)
+    and (one.readings, one.gathered, one.seen) == (other.readings, other.gathered, other.seen)
+    and slips.below(1_000_000_000) == other_slips.below(1_000_000_000)
+}
+
 // The same survey with other true heights and pressures, under which `readings` come out the same.
 // A place that's 9 m higher boils alike under 1 hPa more, so the places and hours that readings
 // link are shifted together. The Station stays where it is.

@@ -29,7 +29,7 @@ fn words_of(line: Str) -> Text { line.words().map(word => Text(word)).join(" ") 
 
 fn today(screen: Str) -> Text { words_of(screen.lines()[5]) }
 
-fn rows(screen: Str) -> List<Text> {
+pub fn rows(screen: Str) -> List<Text> {
   screen.lines()[7..15].map(line => words_of(line)).filter(line => not line.is_empty())
 }
 
@@ -99,6 +99,30 @@ test "a stop that she has made impossible by hand shows why, and Enter won't sta
   stuck = game.send("bp")
   expect rows(stuck) == ["Boil at Wind Gap You'd have no fuel to boil.", "Boil at The Notch"]
   expect game.send("\r") == stuck
+}
+
+test "ground that she sees on the way to one stop can bring the next forward" {
+  var game = game_after(18, "bb")
+  expect rows(game.send("pgg"))[1].contains("Day 1 09:30 4/5")
+  expect rows(game.send("\rp"))[0].contains("Day 1 09:00 4/5")
+  expect game.send("\r").contains("Day 1 of 5, 09:30")
+}
+
+test "eight stops, each message and all the keys fit the page" {
+  game = game_after(1000, "{tour}p4g4gg5rr")
+  obstacle = each(Obstacle.all)
+  screen = draw(game.trip, game.plan, each(Pass.all), obstacle).text()
+  expect rows(screen).size == 8 and rows(screen).all(row => row.count(" ±") == 4)
+  expect rows(screen)[0].starts_with("Boil at Monk's Way Day 3 ")
+  expect screen.lines().all(line => line.char_count() < 80)
+  expect message(screen) == "Not added. {obstacle.message}"
+  expect time_column + obstacle.message.size < 80
+  expect screen.lines()[17].ends_with("a walk or a gathering.")
+  expect screen.lines()[21..] == [
+    " 1-5 boil on that pass  0 at the Station  A-Z at that camp  b on the spot",
+    " g fetch the nearest deadwood  r rest  Backspace remove the last  x remove all",
+    " ←→ compare with another pass  Enter carry out the first stop  Esc back",
+  ]
 }
 
 test "with no stops, Enter does nothing" {
