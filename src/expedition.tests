@@ -49,6 +49,21 @@ pub fn twin_of(trip: Expedition, readings: [Reading], edit rng: Rng) -> Expediti
   }
 }
 
+// The same survey, but all the ground that she hasn't seen is `ground`. If that's forest, it's full
+// of deadwood. The passes that she hasn't seen are moved to other unseen squares.
+pub fn with_unseen(trip: Expedition, ground: Ground) -> Expedition {
+  unseen = grid.places.filter(place => not trip.has_seen(place))
+  var land = copy trip.land
+  for place in unseen { land.grounds[place.index()] = ground }
+  land.deadwood.retain(place => trip.has_seen(place))
+  if ground is :forest { land.deadwood.extend(unseen) }
+  for at, place in trip.land.passes {
+    if not trip.has_seen(place) { land.passes[at] = unseen[unseen.size - 1 - at] }
+  }
+
+  Expedition { ..trip, land }
+}
+
 // `trip` under the weather that `real` has had so far, and this sky and pressure in every later
 // hour.
 pub fn with_future(

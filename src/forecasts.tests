@@ -48,7 +48,7 @@ fn Games.play(edit self, keys: Str) {
 
 // Opens each page and closes it again, and looks at each way that she could travel.
 fn Games.browse(edit self) {
-  for opener in "tns?q".chars {
+  for opener in "tpns?q".chars {
     @press(:char(opener))
     if @real.page is :travel(_) {
       for _ in 1..travel.destinations(@real.trip).size { @press(:down) }
@@ -74,6 +74,17 @@ test "no page or message forecasts the weather, at any hour of the five days" {
 
     if games.real.trip.is_over() { break }
     games.play("r")
+  }
+}
+
+test "nor does a plan, as she makes it or follows it" {
+  set_time_limit(120s)
+  var games = Games(each(App(88), playing(surveyors.hasty_survey(3))))
+  games.play(" ")
+  while not games.real.trip.is_over() {
+    var branch = copy games
+    branch.play("pbg1r0g5l\rp\rp\rp\r")
+    games.play("rr")
   }
 }
 

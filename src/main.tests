@@ -96,6 +96,7 @@ test "on every page, any key with Alt counts as Esc alone, which leaves the map 
     ("bt\r", "s"),
     ("bt\r", "t"),
     ("bt\r", "n"),
+    ("bt\rpgbp", "p"),
     ("bt\r", "?"),
     ("bt\r", "q"),
     ("bs\r", ""),

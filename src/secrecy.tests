@@ -3,8 +3,8 @@
 import random { Rng }
 import extra/tui { Run }
 import ./app { key_for, playing }
-import ./expedition { Expedition, moved_to, truth_of, twin_of }
-import ./land { Pass }
+import ./expedition { Expedition, moved_to, truth_of, twin_of, with_unseen }
+import ./land { Ground, Pass }
 import ./surveyors
 import ./view
 
@@ -59,4 +59,27 @@ test "nor do returns, the Station, the nights or the end of her time" {
   _ = expect_no_leak(Expedition(5), "bt\rgbrrbtj\rbnkn" + "r".repeat(75) + "bnns1s", edit rng)
   _ = expect_no_leak(surveyors.methodical_survey(6), visit, edit rng)
   _ = expect_no_leak(surveyors.shrewd_survey(7), visit, edit rng)
+}
+
+// Plans to boil everywhere, to fetch wood and to rest, and compares with each pass.
+const planning = "pg1g2lg3lr4lxg5lg0Ahhhhxbgbgbgbg"
+
+test "nor does making a plan, or following it" {
+  set_time_limit(120s)
+  var rng = random.new(3)
+  start = each(Expedition(1), surveyors.hasty_survey(3), surveyors.hasty_survey(4))
+  _ = expect_no_leak(start, "{planning}xgg2r4\rp\rp\rp\rp\r", edit rng)
+}
+
+test "the plan page tells her nothing of ground that she hasn't seen" {
+  set_time_limit(120s)
+  seed = each(1..6)
+  walk = each("", "bkkkkb", "bbbkkkkkhhhkkkkk", "lllkkkkkkkkkbjjjjhhhhhkkkkb")
+  start = play(Expedition(seed), walk).ending
+
+  // The first screen is the map, which isn't the plan's doing.
+  screens = play(start, planning).screens
+  for ground in [Ground.stream, :forest, :crag] {
+    expect play(with_unseen(start, ground), planning).screens[1..] == screens[1..]
+  }
 }
