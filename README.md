@@ -15,6 +15,7 @@ It needs a UTF-8 terminal of at least 80 by 24.
 | g | Gather deadwood |
 | r | Rest for an hour, or sleep until dawn |
 | t | Travel to a camp, a pass, the Station or the nearest deadwood |
+| p | Plan the next boilings, and see the doubts that they would leave |
 | n | Read the notebook: each reading, its correction, and a chart of the drift |
 | s | Compare the passes, and stake your reputation on one |
 | ?, q | Help, and quit |
@@ -23,6 +24,17 @@ It needs a UTF-8 terminal of at least 80 by 24.
 A terminal can't tell Alt from an Esc that arrives together with the next key, so any key with Alt, or within 50 ms of Esc, counts as Esc alone. It does nothing on the map or the verdict, and closes any other page. Esc and then a key, typed at an ordinary pace, are two keys.
 
 A figure such as `2414 ±12` covers the truth about 19 times in 20, and more often once you have returned to several camps. Two passes can be compared closely even while both their heights are in doubt, so look at the differences under `s`. One is green or red only if it's larger than its doubt, and the doubt is 100 m or less. Boiling once on each pass wins about half of all games, and going back to the closest rivals wins about nine in ten.
+
+A doubt depends only on where and when you boil, so `p` can show it before you walk. A plan has up to eight stops, and each row has its stop's time, the fuel left and the doubt on each difference. Planning is free. Walks keep to ground that you have seen, and you sleep wherever night stops one.
+
+| Key on the plan page | What it does |
+|-|-|
+| 1 to 5, 0, or a camp's capital letter | Add a walk to that pass, the Station or that camp, and a boiling there |
+| b, g, r | Add a boiling on the spot, a fetch of the nearest deadwood, or a rest |
+| Backspace, x | Remove the last stop, or all of them |
+| Left and right, or h l | Choose the pass that the others are compared with |
+| Enter | Carry out the first stop |
+| Esc, p, q | Close the page, and keep the plan |
 
 ## What's proved
 - Every reading is within 0.02 °C of the boiling point for its place's true height and its hour's pressure, and nothing that you do in a survey changes the heights or the weather.
@@ -73,7 +85,8 @@ The tests play a few hundred ranges. These figures were measured once, on the fi
 | walks | What it means that a place can be reached, for the proofs |
 | reading, notebook, standings, verdict | Readings, their corrections, how the passes compare, and who was right |
 | routes, travel | The quickest ways to known places |
+| plan | The stops of a plan, and when each would happen |
 | main, app, view, narration | The terminal, the keys and the messages |
 | page, *_page, map_view, chart | Drawing |
 
-Most tests are beside their modules. secrecy, forecasts, notebook_model, fairness and advice are tests of the whole game, and surveyors has the scripted players.
+Most tests are beside their modules. secrecy, forecasts, following, notebook_model, fairness and advice are tests of the whole game, and surveyors has the scripted players.

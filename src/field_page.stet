@@ -16,6 +16,7 @@ const keys = [
   ("g", "gather"),
   ("r", "rest"),
   ("t", "travel"),
+  ("p", "plan"),
   ("n", "notebook"),
   ("s", "stake"),
   ("?", "help"),

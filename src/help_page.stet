@@ -21,6 +21,7 @@ const commands = [
   ("s", "compare the passes, and stake"),
   ("r", "rest an hour, or sleep at night"),
   ("q", "quit"),
+  ("p", "plan your next boilings, and see the doubts that they would leave"),
 ]
 
 pub fn draw() -> Frame {

@@ -51,7 +51,7 @@ test "she can't burn fuel or stake behind the request for more room" {
 type Width = Int where 78 <= it <= 82
 type Height = Int where 22 <= it <= 26
 
-const game_keys = "bgrtns?qyahjkl2\r"
+const game_keys = "bgrtpns?qyahjkl2\r"
 
 test "a key counts just when she can see the game, however the window changes" (
   steps: List<(Width, Height, u8)>,
@@ -132,6 +132,14 @@ test "the game opens on the commission, and the key that closes it does nothing 
   letter = render(edit app, "")
   expect letter.contains("±0.02 °C") and screen_after("?") == letter
   expect render(edit app, "b") == screen_after("")
+}
+
+test "the map's keys and the commission mention the plan, and still fit" {
+  expect screen_after("").lines().last()
+    == " b boil  g gather  r rest  t travel  p plan  n notebook  s stake  ? help  q quit"
+  letter = screen_after("?").lines()
+  expect letter[21].trim() == "p  plan your next boilings, and see the doubts that they would leave"
+  expect letter[23].starts_with(" Press any key.")
 }
 
 test "quitting a survey asks first" {

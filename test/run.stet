@@ -37,6 +37,15 @@ fn main() {
   wait_for(terminal, edit screen, "The pages are blank.")
   terminal.add("nb".bytes)
   wait_for(terminal, edit screen, "The water boils at 96.22")
+
+  // A full plan, with a capital letter and Backspace as a terminal sends them.
+  terminal.add("lbpg0gAgrbrr".bytes)
+  wait_for(terminal, edit screen, "A plan holds no more than 8 stops.")
+  wait_for(terminal, edit screen, "Boil at Camp A")
+  terminal.add("\x7f".repeat(8).bytes)
+  wait_for(terminal, edit screen, "No stops yet.")
+  terminal.add("g\r".bytes)
+  wait_for(terminal, edit screen, "You tie up a bundle")
   terminal.add("s2\r".bytes)
   wait_for(terminal, edit screen, "Wind Gap is the lowest pass.")
   terminal.add("q".bytes)
