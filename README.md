@@ -38,8 +38,8 @@ A doubt depends only on where and when you boil, so `p` can show it before you w
 
 ## What's proved
 - Every reading is within 0.02 °C of the boiling point for its place's true height and its hour's pressure, and nothing that you do in a survey changes the heights or the weather.
-- `b` on the map burns exactly one bundle and adds exactly one reading, for where and when you lit the fire. It's only refused if you have no fuel, the time is up or you have staked. No other key takes a reading or uses fuel.
-- You only have the 4 bundles that you set out with and those that you gathered, 5 at most. Only `g` gathers, one bundle from where you stand, and no deadwood is gathered twice.
+- `b` on the map burns exactly one bundle and adds exactly one reading, for where and when you lit the fire. It's only refused if you have no fuel, the time is up or you have staked. Apart from Enter on the plan page, no other key takes a reading or uses fuel.
+- You only have the 4 bundles that you set out with and those that you gathered, 5 at most. Only `g` on the map and Enter on the plan page gather, one bundle at a time, and no deadwood is gathered twice.
 - No key changes or removes a reading, and the notebook holds the same readings. A survey is only replaced by `a` after its verdict, and then by a fresh one in the next range.
 - The same readings and the same Station always get the same corrections, whatever the true heights and weather are. The notebook has the Station's true height.
 - A survey's sky is that of its own hour, and a key never asks for the sky of a time that still hasn't come once the key has done its work.
@@ -49,14 +49,18 @@ A doubt depends only on where and when you boil, so `p` can show it before you w
 - A miss by up to 30 m is a near miss. The right pass makes your name exactly when the notebook put every other above it by more than the doubt, and none of those doubts is over 100 m.
 - Each bar on the stake page is given green exactly when its pass is above yours by that same rule, red when it's below by it, and otherwise yellow. The list of passes that aren't ruled out holds exactly the other passes that aren't above by it.
 - A step, a gathering, a boiling and a rest are allowed just when NOTES.md says, and take as long as it says.
+- Enter on the plan page takes just the first stop off the plan, and leaves you at the place, and with the time and fuel, that were worked out for its row. A boiling burns one bundle and adds one reading, for that place and the row's time. A gathering adds one bundle, and a rest none. It never sleeps through the last night. If the first row has no figures, Enter changes nothing. Which place a stop leads to, and when it's refused, are only tested.
+- `p` on the map, and every key on the plan page but Enter, leaves the survey as it was. A plan has eight stops at most, and each range begins with none.
 
 The compiler also checks that only the app can boil, stake or make a range, that no key's handler can read a verdict, and that a page can't press a key, walk, rest or gather. So no page or message can get a true height or pressure, or a sky that hasn't come, by way of a copy of the survey. These checks wouldn't notice if src/expedition.stet, which holds the truth, gave it out in some new way.
 
-The proofs start at an event from the terminal, which calls `App.press` at most once. They stop at the survey, the verdict, the reputation, that list and the choice of a bar's color, and say nothing about the words and figures that are drawn. They say what the notebook's figures depend on, and not that they're right. They assume the claims of Stet's libraries, and don't rule out a panic: indexes and the ranges of numbers are checked at run time.
+The proofs start at an event from the terminal, which calls `App.press` at most once. They stop at the survey, the verdict, the reputation, that list, the first row of a plan and the choice of a bar's color, and say nothing about the words and figures that are drawn. They say what the notebook's figures depend on, and not that they're right. They assume the claims of Stet's libraries, and don't rule out a panic: indexes and the ranges of numbers are checked at run time.
 
 ## What's only tested
 - That nothing on the screen gives the truth away before you stake. The same keys are pressed in pairs of ranges whose heights and pressures differ but whose readings agree, and every screen has to match.
 - That nothing on the screen depends on weather that hasn't come. The same keys are pressed under five other skies and pressures for all later hours, and every screen has to match. Those are swapped in after a range is made, so this wouldn't notice a forecast that was worked out while making it.
+- That the plan page tells you nothing of ground that you haven't seen. All of that is changed, with its deadwood and its passes, and every screen of the page has to match. The two tests above also make and follow plans.
+- That a plan's doubts and its later rows come true, that a stop leaves the survey as the same steps by hand would, and that a stop is refused just when it couldn't be made. Generated plans are followed both with Enter and by hand.
 - That the corrections and doubts are right. They agree to the metre with a model that works them out another way, from the same assumptions about the weather.
 - That returning to camps pays, and that the doubts are neither too narrow nor too wide. Scripted surveyors play whole games for this.
 - How far you can trust the stake page when it says that every other pass is "clearly above" yours. It can be wrong.

@@ -33,7 +33,7 @@ pub type App {
   }
 
 pub fn App.new(seed: Int) -> App {
-  claim result.trip.is_start_of(seed)
+  claim result.trip.is_start_of(seed) and result.plan.stops.is_empty()
   claim never uses Expedition.boil
   claim never uses Expedition.stake
   claim every Expedition.sky(trip) returned _ { trip.time <= result.trip.time }
@@ -54,7 +54,7 @@ pub fn App.press(edit self, key: Key) {
   // After the verdict, `a` starts the next range, and no other key changes the survey.
   claim if old @trip.staked is not none {
     if old @page is :field and key is :char('a') {
-      @trip.is_start_of(old @trip.seed +% 1)
+      @trip.is_start_of(old @trip.seed +% 1) and @plan.stops.is_empty()
     } else {
       identical(@trip, old @trip)
     }
@@ -116,6 +116,15 @@ pub fn App.press(edit self, key: Key) {
       @trip.staked is none
     }
   }
+
+  // Planning is free: opening the plan page, and any key on it but Enter, leaves the survey alone.
+  claim if (old @page is :field and key is :char('p'))
+      or (old @page is :plan(_, _) and key is not :enter) {
+    identical(@trip, old @trip)
+  }
+
+  // Following a plan never sleeps away the last of her time.
+  claim if old @page is :plan(_, _) and @trip.is_over() { @trip.time <= old @trip.time + 30 }
 
   // Esc closes any page, and does nothing else.
   claim if key is :escape { identical(self, App { ..old self, page: :field }) }

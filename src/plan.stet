@@ -4,7 +4,7 @@
 import ./calendar { Minute }
 import ./expedition { Expedition, boiling_minutes, gathering_minutes, pack_size, resting_minutes }
 import ./grid { Direction, Place }
-import ./land { Pass }
+import ./land { Land, Pass }
 import ./notebook { Boiling }
 import ./routes { Routes }
 
@@ -42,6 +42,7 @@ pub data Leg {
 pub data Schedule { legs: List<Leg>, obstacle: Obstacle? = none }
 
 pub type Plan { pub readonly stops: List<Stop> = [] }
+  claim @stops.size <= 8
 
 pub fn Plan.new() -> Plan { Plan {} }
 
@@ -58,6 +59,10 @@ pub fn Plan.remove_last(edit self) { _ = @stops.pop() }
 pub fn Plan.remove_first(edit self) { _ = @stops.remove(0) }
 
 pub fn Plan.schedule(self, trip: Expedition) -> Schedule {
+  claim if result.legs.first() is some(leg) {
+    @stops.first() == leg.stop and leg.starts_from(trip) and leg.spares_last_night(trip)
+  }
+
   var legs = List<Leg>()
   for stop in @stops {
     leg = next_leg(trip, legs, stop) catch obstacle { return Schedule { legs, obstacle } }
@@ -80,7 +85,15 @@ pub fn doubt_after(trip: Expedition, legs: [Leg], base: Pass, pass: Pass) -> Siz
 // Takes her to where and when the first leg of a schedule begins. She keeps to its steps even if
 // she sees a quicker way, so that the row that she read comes true.
 pub fn approach(edit trip: Expedition, leg: Leg) {
-  for direction in leg.steps {
+  claim if succeeds and leg.starts_from(old trip) {
+    trip.place == leg.place and trip.time == leg.begins
+  }
+
+  for at, direction in leg.steps {
+    invariant trip.land == old trip.land
+    invariant (trip.place, trip.time)
+      == walked(trip.land, old trip.place, old trip.time, leg.steps[..at])
+
     sleep_if_dark(edit trip)
     trip.walk(direction)
   }
@@ -89,10 +102,18 @@ pub fn approach(edit trip: Expedition, leg: Leg) {
 }
 
 fn sleep_if_dark(edit trip: Expedition) {
+  claim if succeeds { trip.time == daylight_from(old trip.time) }
+
   if calendar.is_dark(trip.time) { trip.rest() }
 }
 
 fn next_leg(trip: Expedition, earlier: [Leg], stop: Stop) -> Leg {
+  claim if succeeds and earlier.is_empty() {
+    result.starts_from(trip) and result.spares_last_night(trip)
+  }
+
+  claim if succeeds { result.stop == stop }
+
   (start, time, had) = match earlier.last() {
     some(last) => (last.place, last.ends, last.fuel)
     none => (trip.place, trip.time, trip.fuel)
@@ -146,8 +167,14 @@ fn end_of_walk(
   departure: Minute,
   steps: [Direction],
 ) -> (Place, Minute) {
+  claim if succeeds { result == walked(trip.land, start, departure, steps) }
+  claim if succeeds { result.1 == departure or result.1 < calendar.days * 24 * 60 }
+
   var place = start, time = departure
-  for direction in steps {
+  for at, direction in steps {
+    invariant (place, time) == walked(trip.land, start, departure, steps[..at])
+    invariant time == departure or time < calendar.days * 24 * 60
+
     place = place.toward(direction) else panic("a route stays on the map")
     minutes = trip.land.ground(place).minutes else panic("a route avoids the crags")
     time = first_light(time) + minutes
@@ -158,6 +185,49 @@ fn end_of_walk(
 
 // This time if it's day, and otherwise the next dawn.
 fn first_light(time: Minute) -> Minute {
+  claim if succeeds { result == daylight_from(time) }
+
   if calendar.is_past_last_dusk(time) { fail Obstacle.last_night }
   if calendar.is_dark(time) { calendar.next_dawn(time) } else { time }
+}
+
+// These spell out the figures in NOTES.md. The rows and the real walk are both held to them.
+spec fn daylight_from(time: Int) -> Int {
+  hour = time / 60 % 24
+  midnight = time - time % (24 * 60)
+  if hour < 6 { midnight + 6 * 60 } else if hour < 20 { time } else { midnight + 30 * 60 }
+}
+
+spec fn walked(land: Land, start: Place, departure: Int, steps: [Direction]) -> (Place, Int) {
+  last = steps.last() else return (start, departure)
+  (from, time) = walked(land, start, departure, steps[..steps.size - 1])
+  place = from.toward(last) else from
+  (place, daylight_from(time) + (land.grounds[place.index()].minutes else 0))
+}
+
+// The leg has the place, the times and the fuel that it should, from how things stand in `trip`.
+pub spec fn Leg.starts_from(self, trip: Expedition) -> Bool {
+  (place, arrival) = walked(trip.land, trip.place, trip.time, @steps)
+  bundles = match @stop {
+    :boil_at(_) | :boil => -1
+    :gather => 1
+    :rest => 0
+  }
+
+  @place == place
+    and @fuel == trip.fuel + bundles
+    and @begins == if @stop is :gather { daylight_from(arrival) } else { arrival }
+    and @ends
+      == if @stop is not :rest {
+        @begins + 30
+      } else if daylight_from(@begins) == @begins {
+        @begins + 60
+      } else {
+        daylight_from(@begins)
+      }
+}
+
+// Only a boiling that she begins at once can last until the coach leaves.
+pub spec fn Leg.spares_last_night(self, trip: Expedition) -> Bool {
+  @ends < calendar.deadline or @ends == trip.time + 30
 }
