@@ -1,7 +1,8 @@
 # Notes
 
 ## Open questions about the spec
-None.
+1. Should `u` take back a step during which the hour turned? The ticket for `u` makes no exception, but the map has by then shown the new hour's sky, so a step and `u` would be a free forecast. Rule 10 is kept, and such a step stays. That's one step in six along a stream, and one in two on scree, where two steps in a row can never both be taken back. Allowing it would mean letting her see the sky up to 90 minutes ahead.
+2. Should `u` reach back past a boiling, a gathering or a rest? The ticket names only travel and plans. Turning the clock back past one would either erase it or leave her with a reading, a bundle or a sky from a time that hasn't come (rules 1 to 3, and 10). So the steps before one stay.
 
 ## Rules that must always hold
 1. Every reading follows from the true height of where I stood and that hour's pressure, within the stated error of the thermometer.
@@ -17,6 +18,7 @@ None.
 11. The first stop of a plan gives exactly the time, fuel and doubts on its row. So do the later ones, if I see no new ground and don't act by hand.
 12. A stop leaves the survey just as the same steps by hand would.
 13. Planning is free, and tells me nothing of true heights, unseen ground or weather to come.
+14. When a step is taken back, I'm exactly where and when I was before it.
 
 ## Other rules that a player would notice
 - Water boils by the straight-line rule that surveyors used: at 100 °C at sea level under 1013 hPa, 1 °C lower for each 300 m, and 0.03 °C lower for each hPa that the weather takes away.
@@ -24,6 +26,11 @@ None.
 - She sets out at 06:00 with 4 bundles, and her pack holds 5. A range has 16 more, in its forests, and they don't grow back.
 - Boiling and gathering each take 30 minutes. A reading has the pressure of the hour in which the fire was lit. So a second boiling at a camp in the same hour is averaged with the first, and isn't called a measure of the drift.
 - A step takes 10 minutes along a stream, 15 in a meadow, 20 in a forest, and 30 on scree or a pass. Crags can't be climbed.
+- `u` on the map takes back her last step, for nothing, and then the one before. A step is one square walked with an arrow or `h`, `j`, `k` or `l`. Only her last three are remembered, and each range begins with none.
+- Travel, a stop of a plan, a boiling, a gathering and a rest can't be taken back, and nor can any step before them. Pages, and keys that are refused, make no difference.
+- The clock never goes back into an earlier hour, so a step that reached the next hour, or nightfall, can't be taken back.
+- Ground that she first saw on a step is unseen again once it's taken back. Her plan is kept, so a stop that needed that ground becomes impossible.
+- If no step can be taken back, `u` only says why. Once her time is up, that's the mail coach, as for `t`.
 - From 20:00 to 06:00 she can boil, but not walk or gather, and resting sleeps until dawn. Nightfall stops travel (`t`) where it is.
 - At 06:00 after the fifth day she can only read her notebook and stake. From dusk on the fifth day, she's warned that sleeping ends the survey, and is no longer told to come back or to boil in the morning.
 - The pressure is the same all over the range. The sky hints at it, and sets how far she sees. The notebook records the sky and doesn't use it.
@@ -40,6 +47,7 @@ None.
 - The rows are always worked out afresh. So after she acts by hand or sees new ground, "on the spot" and "the nearest deadwood" may be other places, and a stop may come sooner.
 - The first stop that has become impossible stays, and shows why. It and those after it show no figures, nothing can be added after them, and Enter won't start it.
 - Enter carries out the first stop alone, takes it off the plan, and shows the map with that action's usual message. It uses or gains one bundle at most, and with no stops it does nothing.
+- Ctrl-H is Backspace on the plan page, and is ignored everywhere else.
 - She may stake at any time, on any pass, even one that she never found.
 - A pass is clearly above hers if its lead is larger than its doubt, and the doubt is 100 m or less. On the stake page its difference and its bar are then green. They're red by the same rule the other way, and otherwise yellow.
 - Once she has boiled on her choice, the advice names the other passes that aren't green, with those that have no reading, as not ruled out. If there are none, it says that every other pass is "clearly above" hers. It warns that the weather alone could have made the lead just when a yellow difference is larger than its doubt, either way.
