@@ -19,6 +19,7 @@ pub const pack_size = 5
 pub const gathering_minutes = 30
 pub const boiling_minutes = 30
 pub const resting_minutes = 60
+const remembered_steps = 3
 
 // How many squares further she sees from a pass.
 const view_from_pass = 3
@@ -32,9 +33,15 @@ pub table Refusal | message: Str {
   pack_full       | "Your pack can't hold another bundle."
   no_fuel         | "You have no fuel. Gather a bundle of deadwood (g) in the forests."
   already_staked  | "Your report has been sent."
+  no_step         | "There's no step to take back. Only your last three are remembered, and none from before you last travelled, boiled, gathered or rested."
+  hour_turned     | "You can't take that step back. The hour has turned, and you've seen its sky."
 }
 
-// `gathered` lists the places whose deadwood she has taken.
+// All that a step changes, as it was before the step.
+pub data Footprint { place: Place, time: Minute, seen: [Bool; square_count] }
+
+// `gathered` lists the places whose deadwood she has taken. `trail` has her last steps, oldest
+// first, since she did anything else.
 pub type Expedition {
   pub readonly seed: Int,
   pub readonly land: Land,
@@ -47,6 +54,7 @@ pub type Expedition {
   pub readonly readings: List<Reading> = [],
   gathered: List<Place> = [],
   seen: [Bool; square_count] = [false; square_count],
+  pub readonly trail: List<Footprint> = [],
   pub readonly staked: Pass? = none,
 }
   // Every reading follows from the true height of its place and the pressure of its hour.
@@ -77,12 +85,13 @@ pub type Expedition {
   claim every pass in @land.passes { walks.can_walk(@land.grounds, @land.station, pass) }
   claim @relief.parts_passes_by(1, @land)
 
-  // Nothing that she does changes the mountains or the weather, or turns back the clock.
+  // Nothing that she does changes the mountains or the weather, or turns the clock back to before
+  // an hour whose sky she has seen.
   claim every method {
     @land == old @land
       and @relief == old @relief
       and @weather == old @weather
-      and @time >= old @time
+      and @time / 60 >= old @time / 60
   }
 
   // Readings are only ever added.
@@ -101,7 +110,7 @@ pub spec fn Expedition.continues(self, earlier: Expedition) -> Bool {
     and @land == earlier.land
     and @relief == earlier.relief
     and @weather == earlier.weather
-    and @time >= earlier.time
+    and @time / 60 >= earlier.time / 60
     and @readings.size >= earlier.readings.size
     and @readings[..earlier.readings.size] == earlier.readings
 }
@@ -158,6 +167,7 @@ spec fn minutes_to_enter(ground: Ground) -> Int? {
   }
 }
 
+// Walks one square for good, as travel and plans do.
 pub fn Expedition.walk(edit self, direction: Direction) {
   claim if old @has_daylight()
       and (old @place).toward(direction) is some(next)
@@ -174,7 +184,27 @@ pub fn Expedition.walk(edit self, direction: Direction) {
   minutes = @land.ground(next).minutes else fail Refusal.too_steep
   @place = next
   @time += minutes
+  @trail.clear()
   @look_around()
+}
+
+// Walks one square, and remembers it so that it can be taken back.
+pub fn Expedition.step(edit self, direction: Direction) {
+  footprint = Footprint { place: @place, time: @time, seen: @seen }
+  trail = @trail.last_items(remembered_steps - 1) + [footprint]
+  @walk(direction)
+  @trail = trail
+}
+
+// A step into a new hour has shown her its sky, which would be a forecast if she went back.
+pub fn Expedition.take_back(edit self) {
+  @need_time()
+  footprint = @trail.last() else fail Refusal.no_step
+  if hour_of(footprint.time) != hour_of(@time) { fail Refusal.hour_turned }
+  @place = footprint.place
+  @time = footprint.time
+  @seen = footprint.seen
+  _ = @trail.pop()
 }
 
 pub fn Expedition.gather(edit self) {
@@ -196,6 +226,7 @@ pub fn Expedition.gather(edit self) {
   @gathered.push(@place)
   @fuel += 1
   @time += gathering_minutes
+  @trail.clear()
 }
 
 pub fn Expedition.boil(edit self) -> Reading {
@@ -219,6 +250,7 @@ pub fn Expedition.boil(edit self) -> Reading {
   @readings.push(entry)
   @fuel -= 1
   @time += boiling_minutes
+  @trail.clear()
   entry
 }
 
@@ -236,6 +268,7 @@ pub fn Expedition.rest(edit self) {
 
   @need_time()
   @time = if calendar.is_dark(@time) { calendar.next_dawn(@time) } else { @time + resting_minutes }
+  @trail.clear()
   @look_around()
 }
 

@@ -21,6 +21,7 @@ pub fn is_same_survey(one: Expedition, other: Expedition) -> Bool {
   (one.seed, one.place, one.time, one.fuel, one.staked)
       == (other.seed, other.place, other.time, other.fuel, other.staked)
     and (one.readings, one.gathered, one.seen) == (other.readings, other.gathered, other.seen)
+    and one.trail == other.trail
     and slips.below(1_000_000_000) == other_slips.below(1_000_000_000)
 }
 
@@ -102,6 +103,47 @@ test "a step takes as long as its ground, and crags and the map's edge stop her"
 
   trip.place = Place { x: 0, y: 17 }
   expect trip.walk(each(Direction.west, Direction.south)) fails :off_the_map
+}
+
+test "a step that's taken back leaves the survey as it was, with the same ground unseen" {
+  start = Expedition(1)
+  var trip = copy start
+  direction = each(Direction.all)
+  trip.step(direction)
+  expect trip.place != start.place and trip.time > start.time
+
+  // To the south, she could already see to the edge of the map.
+  expect (trip.seen == start.seen) == (direction is :south)
+  trip.take_back()
+  expect is_same_survey(trip, start)
+  expect trip.take_back() fails :no_step
+}
+
+test "a step stays once it has reached the next hour, even under the same sky" {
+  var trip = Expedition { ..Expedition(1), time: 6 * 60 + 49 }
+  trip.weather.skies[7] = trip.sky()
+  trip.step(:east)
+  trip.take_back()
+  expect trip.time == 6 * 60 + 49
+
+  trip.time += 1
+  trip.step(:east)
+  expect trip.take_back() fails :hour_turned
+  expect trip.time == 7 * 60
+}
+
+test "no step can be taken back after a walk, a boiling, a gathering or a rest" {
+  var trip = Expedition(1)
+  trip.step(:east)
+  trip.land.deadwood.push(trip.place)
+  match each("walk", "boil", "gather", "rest") {
+    "walk" => trip.walk(:east)
+    "boil" => _ = trip.boil()
+    "gather" => trip.gather()
+    else => trip.rest()
+  }
+
+  expect trip.take_back() fails :no_step
 }
 
 test "deadwood gives one bundle, once, if there's room for it" {
@@ -198,6 +240,7 @@ test "there's no verdict before she stakes, and nothing to do after" {
   expect trip.stake(:wind) fails :already_staked
   expect trip.boil() fails :already_staked
   expect trip.walk(:east) fails :already_staked
+  expect trip.take_back() fails :already_staked
   expect trip.verdict()?.staked == :ibex
 }
 
