@@ -278,11 +278,12 @@ fn moved(selected: Size, key: Key, count: Size) -> Size {
 
 fn App.press_in_field(edit self, key: Key) {
   if direction_of(key) is some(direction) {
-    @trip.walk(direction)
+    @trip.step(direction)
     @message = surroundings(@trip)
   }
 
   match key {
+    :char('u') => @take_back()
     :char('b') => @boil()
     :char('g') => @gather()
     :char('r') => @rest()
@@ -294,6 +295,11 @@ fn App.press_in_field(edit self, key: Key) {
     :char('q') => @page = :quitting
     else => {}
   }
+}
+
+fn App.take_back(edit self) {
+  @trip.take_back()
+  @message = "You have taken a step back. {surroundings(@trip)}"
 }
 
 fn App.boil(edit self) {

@@ -51,7 +51,7 @@ test "she can't burn fuel or stake behind the request for more room" {
 type Width = Int where 78 <= it <= 82
 type Height = Int where 22 <= it <= 26
 
-const game_keys = "bgrtpns?qyahjkl2\r"
+const game_keys = "bgrtpnsu?qyahjkl2\r"
 
 test "a key counts just when she can see the game, however the window changes" (
   steps: List<(Width, Height, u8)>,
