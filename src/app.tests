@@ -9,6 +9,8 @@ pub table Move | keys: Str {
   east         | "lll"
   south        | "jj"
   west         | "hhh"
+  slip         | "ku"
+  take_back    | "uu"
   boil         | "b"
   gather       | "g"
   rest         | "r"
@@ -50,6 +52,7 @@ fn press_and_check(edit app: App, char: Char) {
   } else {
     expect after.readings.first_items(before.readings.size) == before.readings
     expect after.readings.size - before.readings.size == max(before.fuel - after.fuel, 0)
+    expect after.readings.all(entry => entry.time + 30 <= after.time)
   }
 
   expect after.land.ground(after.place) is not :crag

@@ -15,6 +15,8 @@ pub fn with_all_seen(trip: Expedition) -> Expedition {
   Expedition { ..trip, seen: [true; square_count] }
 }
 
+pub fn without_trail(trip: Expedition) -> Expedition { Expedition { ..trip, trail: [] } }
+
 // Compares all that can change in a survey. Generators can't be compared, but what they draw can.
 pub fn is_same_survey(one: Expedition, other: Expedition) -> Bool {
   var slips = copy one.slips, other_slips = copy other.slips

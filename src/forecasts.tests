@@ -32,7 +32,12 @@ data Games { real: App, twins: List<App> }
 fn Games.new(real: App) -> Games { Games { real, twins: List.filled(futures.size, real) } }
 
 fn Games.press(edit self, key: Key) {
+  shown = @real.trip.time / 60
   @real.press(key)
+
+  // Otherwise a screen that she has already seen would become a forecast.
+  expect @real.trip.time / 60 >= shown
+
   screen = screen_of(edit @real)
   for at, (sky, pressure) in futures {
     edit twin = @twins[at]
@@ -58,8 +63,9 @@ fn Games.browse(edit self) {
   }
 }
 
-// Boils until the fuel is gone, makes a camp, gathers or is refused, and travels near and far.
-const errands = ["bbbbb", "jb", "g", "t\rgg", "tjjjjj\rb"]
+// Boils until the fuel is gone, makes a camp, gathers or is refused, travels near and far, and
+// tries to take back steps, a rest and a boiling.
+const errands = ["bbbbb", "jb", "g", "t\rgg", "tjjjjj\rb", "jkjkuuu", "jrukbu"]
 
 test "no page or message forecasts the weather, at any hour of the five days" {
   set_time_limit(120s)

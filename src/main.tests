@@ -90,9 +90,11 @@ const longer_alt_keys = ["\x1bé", "\x1b\x1b[D", "\x1b[1;3D", "\x1b\x1bOM", "\x1
 test "on every page, any key with Alt counts as Esc alone, which leaves the map or the verdict" {
   set_time_limit(120s)
 
-  // She has a reading, and stands by deadwood with room for it, so each key has something to do.
+  // She has a reading, and stands by deadwood with room for it, or has a step to take back, so each
+  // key has something to do.
   (start, opener) = each(
     ("bt\r", ""),
+    ("bl", ""),
     ("bt\r", "s"),
     ("bt\r", "t"),
     ("bt\r", "n"),

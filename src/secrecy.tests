@@ -53,6 +53,13 @@ test "nothing that she does on a pass tells her how it ranks" {
   expect other_answers >= 10
 }
 
+test "nor does stepping on or off a pass, and taking that back" {
+  set_time_limit(120s)
+  var rng = random.new(4)
+  start = Expedition(each(1, 2))
+  _ = expect_no_leak(moved_to(start, start.land.place_of(each(Pass.all))), "juujkujbkuu", edit rng)
+}
+
 test "nor do returns, the Station, the nights or the end of her time" {
   set_time_limit(120s)
   var rng = random.new(2)

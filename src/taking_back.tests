@@ -1,7 +1,8 @@
 // Types at the game, and takes steps back as a player would.
+import random
 import extra/term_ui as ui
-import ./app { App }
-import ./expedition { is_same_survey }
+import ./app { App, key_for, playing }
+import ./expedition { Expedition, is_same_survey, without_trail }
 import ./field_page { message_row, sidebar }
 import ./plan_page { rows }
 import ./view
@@ -141,4 +142,51 @@ test "a step into the night stays, and once her time is up the coach is waiting"
   expect_refusal(edit game, hour_turned)
   _ = game.send("r".repeat(61))
   expect_refusal(edit game, "The mail coach is waiting.")
+}
+
+// Steps and `u` are the likeliest.
+const errands = "h j k l h j k l k l u u u u u u u b g r t\r pb\r pg\r pxp nn ss".split(' ')
+  .map(keys => Text(keys))
+
+// The model keeps the whole survey from before each step. Returns how many were taken back.
+fn expect_same_as_model(seed: Int, choices: [u8]) -> Int {
+  var game = playing(Expedition(seed)), earlier = List<Expedition>(), count = 0
+  for choice in choices {
+    keys = errands[choice % errands.size]
+    before = copy game.trip
+    for char in keys.chars { game.press(key_for(char)) }
+    game.press(:escape)
+    if keys == "u" {
+      if earlier.last() is some(last) and last.time / 60 == before.time / 60 {
+        expect is_same_survey(without_trail(game.trip), without_trail(last))
+        expect game.message.starts_with(taken_back)
+        _ = earlier.pop()
+        count += 1
+      } else {
+        expect is_same_survey(game.trip, before) and not game.message.starts_with(taken_back)
+      }
+    } else if game.trip.time != before.time {
+      if keys is "h" | "j" | "k" | "l" { earlier.push(before) } else { earlier.clear() }
+      if earlier.size > 3 { _ = earlier.remove(0) }
+    }
+  }
+
+  count
+}
+
+test "whatever she presses, u gives the survey from before her step, or changes nothing" (
+  seed: Int,
+  choices: List<u8>,
+) {
+  _ = expect_same_as_model(seed, choices)
+}
+
+test "so it does all through the five days" {
+  set_time_limit(120s)
+  var rng = random.new(1), count = 0
+  for seed in 0..12 {
+    count += expect_same_as_model(seed, List.filled_by(1000, _ => u8(rng.below(256))))
+  }
+
+  expect count >= 120
 }
