@@ -11,6 +11,7 @@ It needs a UTF-8 terminal of at least 80 by 24.
 | Key | What it does |
 |-|-|
 | Arrows, or h j k l | Walk |
+| u | Take back your last step, up to three times |
 | b | Boil the kettle, which makes a camp |
 | g | Gather deadwood |
 | r | Rest for an hour, or sleep until dawn |
@@ -20,6 +21,8 @@ It needs a UTF-8 terminal of at least 80 by 24.
 | s | Compare the passes, and stake your reputation on one |
 | ?, q | Help, and quit |
 | Esc | Close a page |
+
+`u` is free, and puts you back where and when you were, with the same ground unseen. It can't take back travel, a stop of a plan, a boiling, a gathering or a rest, or any step before one. Nor can it take back a step during which the hour turned, since you've seen that hour's sky.
 
 A terminal can't tell Alt from an Esc that arrives together with the next key, so any key with Alt, or within 50 ms of Esc, counts as Esc alone. It does nothing on the map or the verdict, and closes any other page. Esc and then a key, typed at an ordinary pace, are two keys.
 
@@ -93,4 +96,4 @@ The tests play a few hundred ranges. These figures were measured once, on the fi
 | main, app, view, narration | The terminal, the keys and the messages |
 | page, *_page, map_view, chart | Drawing |
 
-Most tests are beside their modules. secrecy, forecasts, following, notebook_model, fairness and advice are tests of the whole game, and surveyors has the scripted players.
+Most tests are beside their modules. secrecy, forecasts, following, taking_back, notebook_model, fairness and advice are tests of the whole game, and surveyors has the scripted players.

@@ -67,6 +67,7 @@ fn draw_passes(edit frame: Frame, trip: Expedition) {
 
 const legend = [
   ("@", map_view.surveyor_style, "  you (arrows walk)"),
+  ("u", accent, "  takes a step back"),
   ("×1", map_view.pass_style, " a pass"),
   ("≡≡", map_view.deadwood_style, " deadwood"),
   ("ΔA", map_view.camp_style, " a camp"),

@@ -21,7 +21,12 @@ const commands = [
   ("s", "compare the passes, and stake"),
   ("r", "rest an hour, or sleep at night"),
   ("q", "quit"),
+]
+
+// These each need a whole row.
+const long_commands = [
   ("p", "plan your next boilings, and see the doubts that they would leave"),
+  ("u", "take back a step, or up to three, until the hour turns"),
 ]
 
 pub fn draw() -> Frame {
@@ -38,10 +43,18 @@ pub fn draw() -> Frame {
   for text in paragraphs { row = page.paragraph(edit frame, row, text) + 1 }
   for at, (key, action) in commands {
     (column, width) = if at % 2 == 0 { (1, 6) } else { (42, 1) }
-    frame.put(column, row + at / 2, key.pad_start(width), accent)
-    frame.append("  {action}", plain)
+    draw_command(edit frame, column, row + at / 2, key.pad_start(width), action)
+  }
+
+  for at, (key, action) in long_commands {
+    draw_command(edit frame, 1, row + commands.size / 2 + at, key.pad_start(6), action)
   }
 
   frame.put(1, page.rows - 1, "Press any key. ? brings this letter back.", faint)
   frame
+}
+
+fn draw_command(edit frame: Frame, column: Int, row: Int, key: Str, action: Str) {
+  frame.put(column, row, key, accent)
+  frame.append("  {action}", plain)
 }

@@ -142,6 +142,14 @@ test "the map's keys and the commission mention the plan, and still fit" {
   expect letter[23].starts_with(" Press any key.")
 }
 
+test "the map and the commission mention u, and still fit" {
+  map = screen_after("").lines()
+  expect map[15].ends_with("u  takes a step back") and map[19].ends_with("⌂S the Station")
+  expect map[20].starts_with(" The Station's height is known")
+  letter = screen_after("?").lines()
+  expect letter[22].trim() == "u  take back a step, or up to three, until the hour turns"
+}
+
 test "quitting a survey asks first" {
   var app = App(1)
   expect render(edit app, " q").contains("Abandon the survey?") and not app.has_quit
