@@ -34,7 +34,8 @@ A doubt depends only on where and when you boil, so `p` can show it before you w
 |-|-|
 | 1 to 5, 0, or a camp's capital letter | Add a walk to that pass, the Station or that camp, and a boiling there |
 | b, g, r | Add a boiling on the spot, a fetch of the nearest deadwood, or a rest |
-| Backspace, x | Remove the last stop, or all of them |
+| Backspace, or Ctrl-H | Remove the last stop |
+| x | Remove all the stops |
 | Left and right, or h l | Choose the pass that the others are compared with |
 | Enter | Carry out the first stop |
 | Esc, p, q | Close the page, and keep the plan |

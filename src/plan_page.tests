@@ -9,6 +9,7 @@ pub const tour =
 
 const escape = "\x1b"
 const backspace = "\x7f"
+const ctrl_h = "\x08"
 const left = "\x1b[D"
 const right = "\x1b[C"
 
@@ -167,6 +168,27 @@ test "a letter needs a camp, eight stops fill a plan, and x empties it" {
   expect message(overfull) == "Not added. A plan holds no more than 8 stops."
     and rows(overfull) == rows(full)
   expect rows(game.send("x")) == no_stops and rows(game.send(backspace)) == no_stops
+}
+
+test "Ctrl-H removes the last stop, and doesn't walk on the map" {
+  var game = game_after(1, "pbb")
+  expect rows(game.send(ctrl_h)) == ["Boil at Station Day 1 06:00 3/5 - - - -"]
+  map = game.send(escape)
+  expect game.send(ctrl_h) == map and map.contains("@S") and map.contains("Day 1 of 5, 06:00")
+  expect game.plan.stops.size == 1
+}
+
+test "Ctrl-H doesn't choose another pass, and no other key with Ctrl acts on the plan" {
+  var game = game_after(1, "plbb"), other = game_after(1, "plbb")
+  screen = game.send(ctrl_h)
+  expect screen == other.send(backspace)
+  expect game.send(each("\x02", "\x0c", "\x18")) == screen  // Ctrl-B, Ctrl-L and Ctrl-X
+}
+
+test "on every other page, Ctrl-H is ignored" {
+  var game = game_after(1, "pbbpl" + each("", "n", "t", "s", "?", "q", "s\r", "s\rn"))
+  screen = game.send("")
+  expect game.send(ctrl_h) == screen and game.plan.stops.size == 2
 }
 
 test "no stop may mean sleeping through the last night" {

@@ -1,7 +1,7 @@
 // Puts the current page in the middle of the terminal, and passes keys to the app.
 import extra/term_ui as ui
 import extra/tui { Event, Frame, Key }
-import ./app { App }
+import ./app { App, Page }
 import ./expedition { Expedition }
 import ./field_page
 import ./help_page
@@ -33,10 +33,11 @@ fn ask_for_room() {
 }
 
 // A terminal sends Alt and a key just as it sends Esc and then that key, so both count as Esc
-// alone.
-fn key_of(event: Event) -> Key? {
+// alone. Some send Ctrl-H for Backspace, which only the plan page uses.
+fn key_of(event: Event, shown: Page) -> Key? {
   match event {
     :key(key, :plain) => key
+    :key(:char('h'), :ctrl) if shown is :plan(_, _) => :backspace
     :key(_, mods) if mods.has_alt => :escape
     else => none
   }
@@ -46,10 +47,15 @@ fn play(edit app: App) {
   ui.on_event(event => {
     claim App.press.calls.size <= 1
 
-    // A key with Alt, or any other modifier, never reaches the game as anything but Esc.
-    claim before App.press(_, pressed) { pressed is :escape or event is :key(_, :plain) }
+    // A key with Alt, or any other modifier, never reaches the game as anything but Esc, except
+    // that Ctrl-H is Backspace on the plan page.
+    claim before App.press(game, pressed) {
+      pressed is :escape
+        or event is :key(_, :plain)
+        or (event is :key(:char('h'), :ctrl) and game.page is :plan(_, _) and pressed is :backspace)
+    }
 
-    key = key_of(event) else return false
+    key = key_of(event, app.page) else return false
     if not app.has_quit { app.press(key) }
     if app.has_quit { ui.quit() }
     true

@@ -30,6 +30,11 @@ fn main() {
   terminal.add(" ".bytes)
   wait_for(terminal, edit screen, "Day 1 of 5")
 
+  terminal.add("llu".bytes)
+  wait_for(terminal, edit screen, "You have taken a step back.")
+  terminal.add("uu".bytes)
+  wait_for(terminal, edit screen, "There's no step to take back.")
+
   // Alt-b only closes the stake page.
   terminal.add("s".bytes)
   wait_for(terminal, edit screen, "Stake your reputation")
@@ -38,11 +43,11 @@ fn main() {
   terminal.add("nb".bytes)
   wait_for(terminal, edit screen, "The water boils at 96.22")
 
-  // A full plan, with a capital letter and Backspace as a terminal sends them.
+  // A full plan, with a capital letter and Backspace in both the ways that terminals send it.
   terminal.add("lbpg0gAgrbrr".bytes)
   wait_for(terminal, edit screen, "A plan holds no more than 8 stops.")
   wait_for(terminal, edit screen, "Boil at Camp A")
-  terminal.add("\x7f".repeat(8).bytes)
+  terminal.add("\x7f\x08".repeat(4).bytes)
   wait_for(terminal, edit screen, "No stops yet.")
   terminal.add("g\r".bytes)
   wait_for(terminal, edit screen, "You tie up a bundle")
