@@ -100,6 +100,14 @@ test "her plan is kept, and its rows are worked out afresh" {
   expect rows(game.send("up")) == ["Boil at Station Day 1 06:40 3/5 - - - -"]
 }
 
+test "a stop whose way she only saw on that step stays in the plan, and says why it's impossible" {
+  var game = game_after(1000, "lllkkkk")
+  row = rows(game.send("p5"))
+  expect row[0].starts_with("Boil at The Notch Day 1 ")
+  expect rows(game.send("pup")) == ["Boil at The Notch You know no way there."]
+  expect rows(game.send("pkp")) == row
+}
+
 test "travel can't be taken back, and nor can the step before it" {
   var game = game_after(1, "l")
   expect when_and_where(game.send("tj\r")) == "06:20 Station"
