@@ -53,6 +53,9 @@ A doubt depends only on where and when you boil, so `p` can show it before you w
 - A miss by up to 30 m is a near miss. The right pass makes your name exactly when the notebook put every other above it by more than the doubt, and none of those doubts is over 100 m.
 - Each bar on the stake page is given green exactly when its pass is above yours by that same rule, red when it's below by it, and otherwise yellow. The list of passes that aren't ruled out holds exactly the other passes that aren't above by it.
 - A step, a gathering, a boiling and a rest are allowed just when NOTES.md says, and take as long as it says.
+- When `u` takes back a step, you're exactly where and when you were before it, with the same ground seen and the same fuel and readings. On the map, it does so just when your time isn't up and your last remembered step began in the present hour. Otherwise it leaves the survey as it was, and either way it keeps your plan.
+- A step with an arrow or `h`, `j`, `k` or `l` is remembered with the two before it, and each range begins with none. Any other key that passes time forgets them all, and only `u` on the map takes one back.
+- Within a survey, only `u` turns the clock back, and never into an earlier hour or to before the end of a boiling.
 - Enter on the plan page takes just the first stop off the plan, and leaves you at the place, and with the time and fuel, that were worked out for its row. A boiling burns one bundle and adds one reading, for that place and the row's time. A gathering adds one bundle, and a rest none. It never sleeps through the last night. If the first row has no figures, Enter changes nothing. Which place a stop leads to, and when it's refused, are only tested.
 - `p` on the map, and every key on the plan page but Enter, leaves the survey as it was. A plan has eight stops at most, and each range begins with none.
 
@@ -63,6 +66,7 @@ The proofs start at an event from the terminal, which calls `App.press` at most 
 ## What's only tested
 - That nothing on the screen gives the truth away before you stake. The same keys are pressed in pairs of ranges whose heights and pressures differ but whose readings agree, and every screen has to match.
 - That nothing on the screen depends on weather that hasn't come. The same keys are pressed under five other skies and pressures for all later hours, and every screen has to match. Those are swapped in after a range is made, so this wouldn't notice a forecast that was worked out while making it.
+- That `u` gives the right reason when it's refused, and that Ctrl-H removes a plan's last stop. Generated games also compare `u` with a model that keeps the whole survey from before each step.
 - That the plan page tells you nothing of ground that you haven't seen. All of that is changed, with its deadwood and its passes, and every screen of the page has to match. The two tests above also make and follow plans.
 - That a plan's doubts and its later rows come true, that a stop leaves the survey as the same steps by hand would, and that a stop is refused just when it couldn't be made. Generated plans are followed both with Enter and by hand.
 - That the corrections and doubts are right. They agree to the metre with a model that works them out another way, from the same assumptions about the weather.

@@ -123,6 +123,25 @@ pub fn App.press(edit self, key: Key) {
     identical(@trip, old @trip)
   }
 
+  // `u` on the map takes back her last step if it can be, and only a walking key there adds one.
+  // No other key turns the clock back, and one that passes time leaves no step to take back.
+  claim if old @trip.staked is none {
+    if old @page is :field and key is :char('u') {
+      @page is :field
+        and identical(@plan, old @plan)
+        and if (old @trip).can_take_back() {
+          @trip.is_step_before(old @trip)
+        } else {
+          identical(@trip, old @trip)
+        }
+    } else if old @page is :field
+        and key is :up | :down | :left | :right | :char('h' | 'j' | 'k' | 'l') {
+      @trip.is_step_after(old @trip) or identical(@trip, old @trip)
+    } else {
+      @trip.has_no_step_since(old @trip)
+    }
+  }
+
   // Following a plan never sleeps away the last of her time.
   claim if old @page is :plan(_, _) and @trip.is_over() { @trip.time <= old @trip.time + 30 }
 

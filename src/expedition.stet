@@ -99,6 +99,13 @@ pub type Expedition {
     @readings.size >= old @readings.size and @readings[..old @readings.size] == old @readings
   }
 
+  // No step back leaves her with a reading from a boiling that hasn't ended.
+  claim every entry in @readings {
+    entry.time + 30 <= @time and every footprint in @trail { entry.time + 30 <= footprint.time }
+  }
+
+  claim @trail.size <= 3
+
   // Staking is final.
   claim every pub method {
     if old @staked is not none { identical(self, old self) }
@@ -122,7 +129,48 @@ pub spec fn Expedition.is_start_of(self, seed: Int) -> Bool {
     and @time == 6 * 60
     and @fuel == 4
     and @readings.is_empty()
+    and @trail.is_empty()
     and @staked is none
+}
+
+// She has moved on from `earlier` and done nothing else, and remembers that with the two steps
+// before it.
+pub spec fn Expedition.is_step_after(self, earlier: Expedition) -> Bool {
+  footprint = Footprint { place: earlier.place, time: earlier.time, seen: earlier.seen }
+  @trail == earlier.trail[max(earlier.trail.size - 2, 0)..] + [footprint]
+    and @time > earlier.time
+    and identical(earlier, Expedition {
+      ..self,
+      place: earlier.place,
+      time: earlier.time,
+      seen: earlier.seen,
+      trail: earlier.trail,
+    })
+}
+
+pub spec fn Expedition.can_take_back(self) -> Bool {
+  @has_time() and @trail.last() is some(footprint) and footprint.time / 60 == @time / 60
+}
+
+// She's back on the last footprint of `later`, which is forgotten, and nothing else has changed.
+pub spec fn Expedition.is_step_before(self, later: Expedition) -> Bool {
+  later.trail == @trail + [Footprint { place: @place, time: @time, seen: @seen }]
+    and identical(later, Expedition {
+      ..self,
+      place: later.place,
+      time: later.time,
+      seen: later.seen,
+      trail: later.trail,
+    })
+}
+
+// Either she hasn't stirred since `earlier`, or time has passed and no step can be taken back.
+pub spec fn Expedition.has_no_step_since(self, earlier: Expedition) -> Bool {
+  if @time == earlier.time {
+    @place == earlier.place and @trail == earlier.trail
+  } else {
+    @time > earlier.time and @trail.is_empty()
+  }
 }
 
 pub fn Expedition.new(seed: Int) -> Expedition {
@@ -190,6 +238,15 @@ pub fn Expedition.walk(edit self, direction: Direction) {
 
 // Walks one square, and remembers it so that it can be taken back.
 pub fn Expedition.step(edit self, direction: Direction) {
+  claim if succeeds { @is_step_after(old self) } else { identical(self, old self) }
+  claim if old @has_daylight()
+      and (old @place).toward(direction) is some(next)
+      and minutes_to_enter(@land.grounds[next.index()]) is some(minutes) {
+    succeeds and @place == next and @time == old @time + minutes
+  } else {
+    fails
+  }
+
   footprint = Footprint { place: @place, time: @time, seen: @seen }
   trail = @trail.last_items(remembered_steps - 1) + [footprint]
   @walk(direction)
@@ -198,6 +255,9 @@ pub fn Expedition.step(edit self, direction: Direction) {
 
 // A step into a new hour has shown her its sky, which would be a forecast if she went back.
 pub fn Expedition.take_back(edit self) {
+  claim succeeds == (old self).can_take_back()
+  claim if succeeds { @is_step_before(old self) } else { identical(self, old self) }
+
   @need_time()
   footprint = @trail.last() else fail Refusal.no_step
   if hour_of(footprint.time) != hour_of(@time) { fail Refusal.hour_turned }
@@ -205,6 +265,14 @@ pub fn Expedition.take_back(edit self) {
   @time = footprint.time
   @seen = footprint.seen
   _ = @trail.pop()
+}
+
+// Taking back a step gives the whole survey from before it, less any fourth step that was
+// forgotten.
+pub proof fn taking_back_undoes_a_step(before: Expedition, after: Expedition, back: Expedition) {
+  require after.is_step_after(before) and back.is_step_before(after)
+  claim identical(before, Expedition { ..back, trail: before.trail })
+  claim back.trail == before.trail[max(before.trail.size - 2, 0)..]
 }
 
 pub fn Expedition.gather(edit self) {

@@ -56,7 +56,11 @@ pub fn arrival(trip: Expedition, route: Route) -> Minute? {
 
 // If night falls or her time is up, this returns false and leaves her where she got to.
 pub fn follow(edit trip: Expedition, route: Route) -> Bool {
+  claim trip.has_no_step_since(old trip)
+
   for direction in route.steps {
+    invariant trip.has_no_step_since(old trip)
+
     trip.walk(direction) catch refusal {
       if refusal is not :too_dark | :too_late { panic("only the clock stops a journey") }
       return false
