@@ -211,6 +211,8 @@ fn App.change_plan(edit self, key: Key) -> Obstacle? {
 
 // Does nothing if there's no stop, or if the first has become impossible.
 fn App.make_first_stop(edit self) {
+  claim if succeeds { @trip.has_no_step_since(old @trip) }
+
   schedule = @plan.schedule(@trip)
   leg = schedule.legs.first() else return
   @plan.remove_first()
