@@ -46,22 +46,22 @@ A doubt depends only on where and when you boil, so `p` can show it before you w
 - You only have the 4 bundles that you set out with and those that you gathered, 5 at most. Only `g` on the map and Enter on the plan page gather, one bundle at a time, and no deadwood is gathered twice.
 - No key changes or removes a reading, and the notebook holds the same readings. A survey is only replaced by `a` after its verdict, and then by a fresh one in the next range.
 - The same readings and the same Station always get the same corrections, whatever the true heights and weather are. The notebook has the Station's true height.
-- A survey's sky is that of its own hour, and a key never asks for the sky of a time that still hasn't come once the key has done its work.
+- The sky is always that of the present hour, and no key looks at a sky that's still to come.
 - Only Enter on the stake page stakes, on the pass that's chosen there. There's no verdict until then, and staking is final.
-- A key that's reported with Alt can only reach the game as Esc, and Esc changes nothing but the page. So it never burns fuel, passes time or stakes.
+- A key that the terminal reports with Alt can only count as Esc, and Esc changes nothing but the page. So it never burns fuel, passes time or stakes.
 - In every range there's a way from the Station to each pass that crosses no crags, and any two passes differ in height by at least 15 m. So just one is the lowest, and the verdict counts you right exactly when you named it.
 - A miss by up to 30 m is a near miss. The right pass makes your name exactly when the notebook put every other above it by more than the doubt, and none of those doubts is over 100 m.
 - Each bar on the stake page is given green exactly when its pass is above yours by that same rule, red when it's below by it, and otherwise yellow. The list of passes that aren't ruled out holds exactly the other passes that aren't above by it.
-- A step, a gathering, a boiling and a rest are allowed just when NOTES.md says, and take as long as it says.
-- When `u` takes back a step, you're exactly where and when you were before it, with the same ground seen and the same fuel and readings. On the map, it does so just when your time isn't up and your last remembered step began in the present hour. Otherwise it leaves the survey as it was, and either way it keeps your plan.
+- You can only walk and gather by day, and can't climb crags. A step takes 10 to 30 minutes, as NOTES.md lists for each kind of ground. Boiling and gathering take 30 minutes, and a rest takes an hour by day and lasts until dawn by night. None of them is refused unless NOTES.md says so.
+- When `u` takes back a step, you're exactly where and when you were before it, with the same ground seen and the same fuel and readings. `u` on the map always does so if your last remembered step began in the present hour, unless your time is up or you have staked. Otherwise it leaves the survey as it was, and either way it keeps your plan.
 - A step with an arrow or `h`, `j`, `k` or `l` is remembered with the two before it, and each range begins with none. Any other key that passes time forgets them all, and only `u` on the map takes one back.
 - Within a survey, only `u` turns the clock back, and never into an earlier hour or to before the end of a boiling.
-- Enter on the plan page takes just the first stop off the plan, and leaves you at the place, and with the time and fuel, that were worked out for its row. A boiling burns one bundle and adds one reading, for that place and the row's time. A gathering adds one bundle, and a rest none. It never sleeps through the last night. If the first row has no figures, Enter changes nothing. Which place a stop leads to, and when it's refused, are only tested.
+- Enter on the plan page carries out just the first stop, and takes it off the plan. The stop happens at the place and time on its row, and leaves the fuel on its row: a boiling burns one bundle for one reading, a gathering adds one bundle, and a rest does neither. It never sleeps through the last night. If the first row has no figures, Enter changes nothing. Which place a stop leads to, its doubts, and when it's refused are only tested.
 - `p` on the map, and every key on the plan page but Enter, leaves the survey as it was. A plan has eight stops at most, and each range begins with none.
 
-The compiler also checks that only the app can boil, stake or make a range, that no key's handler can read a verdict, and that a page can't press a key, walk, rest or gather. So no page or message can get a true height or pressure, or a sky that hasn't come, by way of a copy of the survey. These checks wouldn't notice if src/expedition.stet, which holds the truth, gave it out in some new way.
+The compiler also checks that only src/app.stet can boil, stake or make a range, that no key can read a verdict, and that drawing a page can't press a key, walk, rest or gather. That doesn't prove that the truth stays hidden, since src/app.stet or src/expedition.stet could still hand it to a page. That they don't is only tested.
 
-The proofs start at an event from the terminal, which calls `App.press` at most once. They stop at the survey, the verdict, the reputation, that list, the first row of a plan and the choice of a bar's color, and say nothing about the words and figures that are drawn. They say what the notebook's figures depend on, and not that they're right. They assume the claims of Stet's libraries, and don't rule out a panic: indexes and the ranges of numbers are checked at run time.
+Each key that you type reaches the game at most once, but that it arrives as the same key is only tested. The proofs stop before anything is drawn, so they don't cover the words and figures on the screen. They say what the notebook's figures depend on, and not that they're right. They assume the claims of Stet's libraries, and don't rule out a panic: indexes and the ranges of numbers are checked at run time.
 
 ## What's only tested
 - That nothing on the screen gives the truth away before you stake. The same keys are pressed in pairs of ranges whose heights and pressures differ but whose readings agree, and every screen has to match.
@@ -77,7 +77,7 @@ The proofs start at an event from the terminal, which calls `App.press` at most 
 - That the game takes no keys while the window is too small, that its advice stops when there's no time to follow it, and that a boiling is only called a measure of the drift if it is one.
 - That Esc and a key that arrive together are reported as that key with Alt, and close the page.
 - That five days are enough to reach every pass.
-- Which key walks which way or opens which page, what you can see, the routes and their times of arrival, and the figures, bars and charts on the pages.
+- That `g` gathers and `r` rests, which key walks which way or opens which page, what you can see, the routes and their times of arrival, and the figures, bars and charts on the pages.
 
 The tests play a few hundred ranges. These figures were measured once, on the first 3,000 ranges, and the last column on the first 10,000.
 
