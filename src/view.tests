@@ -8,7 +8,7 @@ fn render(edit app: App, keys: Str, size: (Int, Int) = (80, 24)) -> Text {
 
 // Returns the text on the screen after these keys are typed in range 1, once the commission has
 // been read.
-fn screen_after(keys: Str) -> Text {
+pub fn screen_after(keys: Str) -> Text {
   var app = App(1)
   render(edit app, " {keys}")
 }
