@@ -73,6 +73,13 @@ pub fn current_page(app: App) -> Frame {
   // Drawing can't try a key on a copy of the game.
   claim never uses App.press
 
+  // From dusk on the fifth day until her time is up, the map's message ends with the warning.
+  claim before field_page.draw(_, message, _) {
+    if app.page is :field and (4 * 24 + 20) * 60 <= app.trip.time < (5 * 24 + 6) * 60 {
+      message.ends_with("Sleeping (r) now ends the survey.")
+    }
+  }
+
   match app.page {
     :field if app.trip.verdict() is some(verdict) => verdict_page.draw(app.trip, verdict)
     :help => help_page.draw()
