@@ -19,6 +19,7 @@
 12. A stop leaves the survey just as the same steps by hand would.
 13. Planning is free, and tells me nothing of true heights, unseen ground or weather to come.
 14. When a step is taken back, I'm exactly where and when I was before it.
+15. All through the last night, the map tells me that sleeping ends the survey.
 
 ## Other rules that a player would notice
 - Water boils by the straight-line rule that surveyors used: at 100 °C at sea level under 1013 hPa, 1 °C lower for each 300 m, and 0.03 °C lower for each hPa that the weather takes away.
@@ -32,7 +33,7 @@
 - Ground that she first saw on a step is unseen again once it's taken back. Her plan is kept, so a stop that needed that ground becomes impossible.
 - If no step can be taken back, `u` only says why. Once her time is up, that's the mail coach, as for `t`.
 - From 20:00 to 06:00 she can boil, but not walk or gather, and resting sleeps until dawn. Nightfall stops travel (`t`) where it is.
-- At 06:00 after the fifth day she can only read her notebook and stake. From dusk on the fifth day, she's warned that sleeping ends the survey, and is no longer told to come back or to boil in the morning.
+- At 06:00 after the fifth day she can only read her notebook and stake. From dusk on the fifth day until then, every message on the map ends with the warning that sleeping ends the survey, and none tells her to sleep until dawn, to come back or to boil in the morning. `r` doesn't ask first. The question that `q` asks has no warning, since `r` there only carries on.
 - The pressure is the same all over the range. The sky hints at it, and sets how far she sees. The notebook records the sky and doesn't use it.
 - Crags hide the ground behind them, but not other crags or passes. Travel only crosses ground that she has seen.
 - Each pass is 15 to 28 m above the next lower one. Nothing on the map hints at their order.

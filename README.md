@@ -57,11 +57,12 @@ A doubt depends only on where and when you boil, so `p` can show it before you w
 - A step with an arrow or `h`, `j`, `k` or `l` is remembered with the two before it, and each range begins with none. Any other key that passes time forgets them all, and only `u` on the map takes one back.
 - Within a survey, only `u` turns the clock back, and never into an earlier hour or to before the end of a boiling.
 - Enter on the plan page carries out just the first stop, and takes it off the plan. The stop happens at the place and time on its row, and leaves the fuel on its row: a boiling burns one bundle for one reading, a gathering adds one bundle, and a rest does neither. It never sleeps through the last night. If the first row has no figures, Enter changes nothing. Which place a stop leads to, its doubts, and when it's refused are only tested.
+- From dusk on the fifth day until your time is up, the message that the map is given ends with "Sleeping (r) now ends the survey." That it fits the screen is only tested.
 - `p` on the map, and every key on the plan page but Enter, leaves the survey as it was. A plan has eight stops at most, and each range begins with none.
 
 The compiler also checks that only src/app.stet can boil, stake or make a range, that no key can read a verdict, and that drawing a page can't press a key, walk, rest or gather. That doesn't prove that the truth stays hidden, since src/app.stet or src/expedition.stet could still hand it to a page. That they don't is only tested.
 
-Each key that you type reaches the game at most once, but that it arrives as the same key is only tested. The proofs stop before anything is drawn, so they don't cover the words and figures on the screen. They say what the notebook's figures depend on, and not that they're right. They assume the claims of Stet's libraries, and don't rule out a panic: indexes and the ranges of numbers are checked at run time.
+Each key that you type reaches the game at most once, but that it arrives as the same key is only tested. The proofs stop before anything is drawn, so apart from the last night's warning they don't cover the words and figures on the screen. They say what the notebook's figures depend on, and not that they're right. They assume the claims of Stet's libraries, and don't rule out a panic: indexes and the ranges of numbers are checked at run time.
 
 ## What's only tested
 - That nothing on the screen gives the truth away before you stake. The same keys are pressed in pairs of ranges whose heights and pressures differ but whose readings agree, and every screen has to match.
@@ -101,4 +102,4 @@ The tests play a few hundred ranges. These figures were measured once, on the fi
 | main, app, view, narration | The terminal, the keys and the messages |
 | page, *_page, map_view, chart | Drawing |
 
-Most tests are beside their modules. secrecy, forecasts, following, taking_back, notebook_model, fairness and advice are tests of the whole game, and surveyors has the scripted players.
+Most tests are beside their modules. secrecy, forecasts, following, taking_back, notebook_model, fairness, advice and nights are tests of the whole game, and surveyors has the scripted players.

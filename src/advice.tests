@@ -78,7 +78,7 @@ fn has_time_after_rest(trip: Expedition) -> Bool {
 }
 
 fn expect_timely_message(trip: Expedition, message: Str) {
-  screen = words_on(field_page.draw(trip, message))
+  screen = words_on(field_page.draw(trip, narration.with_warning(trip, message)))
   has_time = has_time_after_rest(trip)
   expect has_time or not (screen.contains("before and after") or screen.contains("again later"))
   expect screen.contains("ends the survey.") == (not has_time and not trip.is_over())

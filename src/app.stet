@@ -164,7 +164,7 @@ pub fn App.press(edit self, key: Key) {
 
   match @page {
     :field if @trip.staked is not none => @press_in_verdict(key)
-    :field => @press_in_field(key) catch refusal { @message = refusal.message }
+    :field => @press_in_field(key) catch reason { @message = narration.refusal(@trip, reason) }
     :notebook(_) if key is :escape | :enter | :char('n' | 'q') => @page = :field
     :notebook(selected) => @page = :notebook(moved(selected, key, @trip.readings.size))
     :travel(selected) => @press_in_travel(key, selected)

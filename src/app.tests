@@ -59,7 +59,8 @@ fn press_and_check(edit app: App, char: Char) {
 
   // The message never runs into the row of keys.
   var sheet = view.current_page(app)
-  expect page.paragraph(edit sheet, field_page.message_row, app.message) < page.rows
+  message = narration.with_warning(app.trip, app.message)
+  expect page.paragraph(edit sheet, field_page.message_row, message) < page.rows
 }
 
 test "no keys break a rule or a page" (seed: Int, moves: List<Move>) {

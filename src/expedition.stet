@@ -26,7 +26,7 @@ const view_from_pass = 3
 
 pub table Refusal | message: Str {
   too_late        | "The mail coach is waiting. All that's left is to stake your name on a pass (s)."
-  too_dark        | "It's too dark for that. You can still boil (b), or sleep until dawn (r)."
+  too_dark        | "It's too dark for that."
   off_the_map     | "Your commission ends at the edge of the map."
   too_steep       | "The crags are too steep to climb."
   no_deadwood     | "There's no dry wood here. Look for deadwood in the forests."

@@ -1,6 +1,6 @@
 // The names of places, and the words that tell the player what has just happened.
 import ./calendar
-import ./expedition { Expedition }
+import ./expedition { Expedition, Refusal }
 import ./grid { Place }
 import ./reading { Reading }
 import ./thermometer { stated_error }
@@ -45,11 +45,22 @@ pub fn duration(minutes: Int) -> Text {
   if minutes % 60 == 0 { "{minutes / 60} h" } else { "{minutes / 60} h {minutes % 60} min" }
 }
 
-const last_night_warning = "Sleeping (r) now ends the survey."
+// A message as the map shows it. On the last night, each one ends with the warning.
+pub fn with_warning(trip: Expedition, message: Str) -> Text {
+  if trip.is_over() or not calendar.is_past_last_dusk(trip.time) { return message }
+  "{message} Sleeping (r) now ends the survey."
+}
+
+// Why a key was refused, and what she can do about it.
+pub fn refusal(trip: Expedition, reason: Refusal) -> Text {
+  if reason is not :too_dark { return reason.message }
+  if calendar.is_past_last_dusk(trip.time) { return "{reason.message} You can still boil (b)." }
+  "{reason.message} You can still boil (b), or sleep until dawn (r)."
+}
 
 // What's worth saying about where she stands, if anything.
 pub fn surroundings(trip: Expedition) -> Text {
-  if trip.is_over() { return expedition.Refusal.too_late.message }
+  if trip.is_over() { return Refusal.too_late.message }
 
   var notes = List<Text>()
   if trip.readings.last_where(entry => entry.place == trip.place) is some(entry) {
@@ -64,7 +75,7 @@ pub fn surroundings(trip: Expedition) -> Text {
 
   if trip.has_deadwood(trip.place) { notes.push("There's a bundle of deadwood here (g).") }
   if calendar.is_past_last_dusk(trip.time) {
-    notes.push("Your last night has fallen. {last_night_warning}")
+    notes.push("Your last night has fallen.")
   } else if calendar.is_dark(trip.time) {
     notes.push(
       "Night has fallen: sleep until dawn (r). Boiling before and after measures the night's drift."
@@ -76,8 +87,7 @@ pub fn surroundings(trip: Expedition) -> Text {
 
 // Describes the latest reading, which is `entry`.
 pub fn boiling(trip: Expedition, entry: Reading) -> Text {
-  report = "The water boils at {degrees(entry.temperature)} °C ±{degrees(stated_error)}, which reads as {entry.raw_height()} m. {lesson(trip, entry)}"
-  if calendar.is_past_last_dusk(trip.time) { "{report} {last_night_warning}" } else { report }
+  "The water boils at {degrees(entry.temperature)} °C ±{degrees(stated_error)}, which reads as {entry.raw_height()} m. {lesson(trip, entry)}"
 }
 
 fn lesson(trip: Expedition, entry: Reading) -> Text {

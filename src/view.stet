@@ -5,6 +5,7 @@ import ./app { App, Page }
 import ./expedition { Expedition }
 import ./field_page
 import ./help_page
+import ./narration
 import ./notebook_page
 import ./page
 import ./plan_page
@@ -88,7 +89,7 @@ pub fn current_page(app: App) -> Frame {
       ("n", "carry on"),
     ])
     :stake(choice) => stake_page.draw(app.trip, choice)
-    :field => field_page.draw(app.trip, app.message)
+    :field => field_page.draw(app.trip, narration.with_warning(app.trip, app.message))
     :travel(selected) => travel_page.draw(app.trip, selected)
     :plan(choice, refusal) => plan_page.draw(app.trip, app.plan, choice, refusal)
     :notebook(selected) => notebook_page.draw(app.trip, selected)
