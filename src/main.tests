@@ -3,6 +3,7 @@ import sockets { FakeSignals }
 import system { FakeEnv, FakeLog, FakeStdin, FakeStdout }
 import unix { FakeTerminal }
 import extra/tui
+import ./grid
 
 with Env = FakeEnv.new(),
   Log = FakeLog.new(),
@@ -49,7 +50,7 @@ test "it says so if there's no terminal" {
 }
 
 // Plays range 1, and returns the last screen. The keys in each burst arrive together.
-fn screen_after(bursts: [Str], pause: Duration = 500ms) -> Text {
+fn frame_after(bursts: [Str], pause: Duration = 500ms) -> tui.Frame {
   run_as_written()
   Env.arguments = ["1"]
   Stdout.out.clear()
@@ -61,7 +62,11 @@ fn screen_after(bursts: [Str], pause: Duration = 500ms) -> Text {
   // The game's screen is gone once it has left the terminal's alternate one.
   var screen = tui.Pane.new(80, 24, 0)
   _ = screen.push(Stdout.out.cut_bytes("\x1b[?1049l").0)
-  screen.frame(0).text()
+  screen.frame(0)
+}
+
+fn screen_after(bursts: [Str], pause: Duration = 500ms) -> Text {
+  frame_after(bursts, pause).text()
 }
 
 test "Alt-b, Alt-r and Alt-l do nothing on the map" {
@@ -113,4 +118,24 @@ test "on every page, any key with Alt counts as Esc alone, which leaves the map 
   }
 
   for key in longer_alt_keys { expect screen_after([start, opener, key]) == closed }
+}
+
+test "with 16 colors, the forests, the crags, the scree and the unseen ground can all be seen" {
+  Env.vars["TERM"] = "xterm"
+  (keys, weather, mark, count) = each(
+    ("", "Clear", "♠", 19),
+    ("", "Clear", "·", 221),
+    ("r".repeat(45), "Overcast", `/\`, 6),
+    ("lllkkkk" + "r".repeat(13), "Clear, night", `/\`, 21),  // Five of these are snowy.
+    ("lllkkkk" + "r".repeat(15), "Fair", ".", 5),
+  )
+
+  frame = frame_after([keys])
+  expect frame.text().contains(weather)
+
+  // This cuts off what's beside and below the map.
+  var map = tui.Frame.new((2 * grid.columns, 1 + grid.rows))
+  map.put_frame(0, 0, frame)
+  visible = map.runs().flat_map(row => row.filter(run => run.style.color != run.style.background))
+  expect visible.sum(run => run.text.count(mark)) == count
 }
