@@ -20,6 +20,7 @@
 13. Planning is free, and tells me nothing of true heights, unseen ground or weather to come.
 14. When a step is taken back, I'm exactly where and when I was before it.
 15. All through the last night, the map tells me that sleeping ends the survey.
+16. No mark on the map is ever drawn in the color of its background, with 16 colors, 256 or true color.
 
 ## Other rules that a player would notice
 - Water boils by the straight-line rule that surveyors used: at 100 °C at sea level under 1013 hPa, 1 °C lower for each 300 m, and 0.03 °C lower for each hPa that the weather takes away.

@@ -77,6 +77,7 @@ Each key that you type reaches the game at most once, but that it arrives as the
 - That a range has 16 bundles, all within reach, and that each pass is at most 28 m above the next lower one.
 - That the game takes no keys while the window is too small, that its advice stops when there's no time to follow it, and that a boiling is only called a measure of the drift if it is one.
 - That Esc and a key that arrive together are reported as that key with Alt, and close the page.
+- That no mark on the map has the color of its background, under any sky, by day or night, with 16 colors, 256 or true color.
 - That five days are enough to reach every pass.
 - That `g` gathers and `r` rests, which key walks which way or opens which page, what you can see, the routes and their times of arrival, and the figures, bars and charts on the pages.
 

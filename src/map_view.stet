@@ -13,13 +13,16 @@ pub const width = 2 * grid.columns
 type Rgb = (u8, u8, u8)
 data Tile { glyphs: Text, ink: Rgb, paper: Rgb }
 
+// With 16 colors, a shade keeps little but its hue, and a dull one turns grey or black. The woods
+// and the stones are dull enough for that, so that their marks stand out. map_view.tests tries each
+// pair.
 const grass: Rgb = (74, 104, 58)
-const woods: Rgb = (40, 74, 44)
-const stones: Rgb = (122, 114, 98)
+const woods: Rgb = (42, 62, 43)
+const stones: Rgb = (120, 114, 101)
 const rock: Rgb = (72, 68, 72)
 const snow: Rgb = (206, 214, 226)
 
-const unexplored = Style { color: :rgb(62, 60, 58), background: :rgb(24, 24, 26) }
+const unexplored = Style { color: :rgb(68, 66, 64), background: :rgb(24, 24, 26) }
 
 const route_style = Style { color: :rgb(255, 255, 255), background: :rgb(150, 70, 60) }
 
@@ -113,15 +116,15 @@ fn tile_at(land: Land, place: Place) -> Tile {
     :forest => Tile { glyphs: ["♠♠", "♠ ", " ♠", "♠♠"][grain], ink: (92, 150, 84), paper: woods }
     :scree | :saddle => Tile {
       glyphs: [". ", " :", ".·", " ."][grain],
-      ink: (184, 176, 158),
+      ink: (188, 176, 150),
       paper: stones,
     }
     :crag if land.rows_from_crest(place) == 0 => Tile {
       glyphs: `/\`,
-      ink: (96, 110, 140),
+      ink: (92, 110, 144),
       paper: snow,
     }
-    :crag => Tile { glyphs: `/\`, ink: (168, 164, 170), paper: rock }
+    :crag => Tile { glyphs: `/\`, ink: (178, 174, 180), paper: rock }
   }
 }
 
