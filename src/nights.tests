@@ -24,6 +24,40 @@ test "a key that's refused on the last night leaves the warning" {
   expect morning.contains("Coach day, 06:00") and not message(morning).contains("Sleeping")
 }
 
+test "on the last night with no fuel, she's told neither to gather nor to boil" {
+  dusk = "bbbb" + "r".repeat(72)
+  expect screen_after(dusk).contains("Day 5 of 5, 20:00") and screen_after(dusk).contains("0/5")
+  expect message(screen_after(dusk + "b")) == "You have no fuel. {warning}"
+  expect message(screen_after(dusk + "g")) == "It's too dark for that. {warning}"
+}
+
+test "on the last night, she isn't offered the deadwood that she stands on" {
+  screen = screen_after("r".repeat(73) + "lljr")
+  expect screen.contains("Day 5 of 5, 20:40") and screen.contains("@≡")
+  expect message(screen) == "You rest for 1 h. Your last night has fallen. {warning}"
+}
+
+test "on an earlier night with no fuel, she's told to sleep and to gather, but not to boil" {
+  dusk = "bbbb" + "r".repeat(12)
+  screen = screen_after(dusk)
+  expect screen.contains("Day 1 of 5, 20:00") and screen.contains("0/5")
+  expect message(screen).ends_with("Night has fallen: sleep until dawn (r).")
+  expect message(screen_after(dusk + "l"))
+    == "It's too dark for that. You can sleep until dawn (r)."
+  expect message(screen_after(dusk + "b"))
+    == "You have no fuel. Gather a bundle of deadwood (g) in the forests."
+  expect message(screen_after("r".repeat(14) + "l"))
+    == "It's too dark for that. You can still boil (b), or sleep until dawn (r)."
+}
+
+test "once her time is up or she has staked, the notebook gives no advice" {
+  ending = each("r".repeat(75), "s\r")
+  expect screen_after("{ending}n").lines()[2].trim() == "The pages are blank."
+  summary = "1 reading, with 1 measure of the drift."
+  expect screen_after("b{ending}n").lines()[22].trim() == summary
+  expect screen_after("bn").lines()[22].trim() == "{summary} A return in a later hour adds one."
+}
+
 type Day = Int where 4 <= it <= 5
 type Spot = station | pass | deadwood | stream
 type Burnt = Int where 0 <= it <= 4
