@@ -3,6 +3,8 @@ import ./app { App, key_for, playing }
 import ./calendar
 import ./expedition { Expedition, moved_to }
 import ./field_page { message_row }
+import ./grid { Place }
+import ./narration
 import ./view { screen_after }
 
 const warning = "Sleeping (r) now ends the survey."
@@ -62,19 +64,22 @@ type Day = Int where 4 <= it <= 5
 type Spot = station | pass | deadwood | stream
 type Burnt = Int where 0 <= it <= 4
 
-// Range 1 in the last hour of this day's light. She has boiled `burnt` times at the Station.
-fn evening(day: Day, spot: Spot, burnt: Burnt) -> App {
-  var trip = Expedition(1)
-  for _ in 0..burnt { _ = trip.boil() }
-  while trip.time < ((day - 1) * 24 + 19) * 60 { trip.rest() }
-  place = match spot {
+fn place_of(trip: Expedition, spot: Spot) -> Place {
+  match spot {
     :station => trip.land.station
     :pass => trip.land.passes[0]
     :deadwood => trip.land.deadwood[0]
     :stream => trip.land.station.toward(:east) else panic("the river runs east")
   }
+}
 
-  playing(moved_to(trip, place))
+// Range 1 in the last hour of this day's light. She has boiled `burnt` times at `camp`.
+fn evening(day: Day, spot: Spot, burnt: Burnt, camp: Spot) -> App {
+  start = Expedition(1)
+  var trip = moved_to(start, place_of(start, camp))
+  for _ in 0..burnt { _ = trip.boil() }
+  while trip.time < ((day - 1) * 24 + 19) * 60 { trip.rest() }
+  playing(moved_to(trip, place_of(trip, spot)))
 }
 
 table Errand | keys: Str {
@@ -101,13 +106,56 @@ fn has_time_after_rest(trip: Expedition) -> Bool {
   not rested.is_over()
 }
 
+// What's still open to her, which is found by trying it on copies.
+data Chances { walk: Bool, boil_now: Bool, boil: Bool, return_later: Bool }
+
+fn chances(trip: Expedition) -> Chances {
+  var boiled = copy trip, has_returned = false
+  loop {
+    before = boiled.readings.last_where(entry => entry.place == trip.place)?.time
+    entry = boiled.boil() catch _ { break }
+    if before is some(time) and time / 60 < entry.time / 60 { has_returned = true }
+  }
+
+  walk = has_time_after_rest(trip)
+  boil_now = boiled.fuel < trip.fuel
+  Chances { walk, boil_now, boil: walk or boil_now, return_later: walk or has_returned }
+}
+
+fn expect_sound_message(trip: Expedition, said: Str, can: Chances) {
+  is_last_night = not trip.is_over() and not can.walk
+  expect said.count(warning) == if is_last_night { 1 } else { 0 }
+  expect not said.contains("until dawn") or (calendar.is_dark(trip.time) and not is_last_night)
+  expect can.walk or not ["(g)", "deadwood", "again later"].any(offer => said.contains(offer))
+  expect can.boil or not ["(b)", "Boil", "boiling"].any(offer => said.contains(offer))
+  expect can.boil_now or not ["still boil", "before and after"].any(offer => said.contains(offer))
+
+  // Advice that she can follow stays.
+  for (occasion, advice, is_given) in [
+    ("too dark", "still boil (b)", can.boil_now),
+    ("too dark", "sleep until dawn (r)", can.walk),
+    ("Night has fallen", "before and after", can.boil_now),
+    ("no fuel", "(g)", can.walk),
+    ("You stand on", "(b)", can.boil),
+  ] {
+    if said.contains(occasion) { expect said.contains(advice) == is_given }
+  }
+
+  here = narration.surroundings(trip)
+  is_new = not trip.readings.any(entry => entry.place == trip.place)
+  expect here.contains("(g)") == (can.walk and trip.has_deadwood(trip.place))
+  if is_new and trip.place == trip.land.station { expect here.contains("(b)") == can.boil }
+}
+
 fn expect_sound_advice(game: App) {
-  trip = game.trip
-  if game.page is :field and trip.staked is none {
-    said = message(view.current_page(game).text())
-    is_last_night = not trip.is_over() and not has_time_after_rest(trip)
-    expect said.count(warning) == if is_last_night { 1 } else { 0 }
-    expect not said.contains("until dawn") or (calendar.is_dark(trip.time) and not is_last_night)
+  (trip, screen) = (game.trip, view.current_page(game).text())
+  can = chances(trip)
+  match game.page {
+    :field if trip.staked is none => expect_sound_message(trip, message(screen), can)
+    :notebook(_) if trip.readings.is_empty() => expect screen.contains("(b)") == can.boil
+    :notebook(_) => expect screen.contains("A return") == can.return_later
+    :plan(_, _) if game.plan.stops.is_empty() => expect screen.contains("Add up to") == can.boil
+    else => {}
   }
 }
 
@@ -124,16 +172,27 @@ fn run_errands(take game: App, errands: [Errand]) {
 
 test "whatever she does first in the dark, she can rely on what she's told" {
   set_time_limit(120s)
-  game = evening(each(4, 5), each(Spot.all), each(0, 3, 4))
+  game = evening(each(4, 5), each(Spot.all), each(0, 3, 4), :stream)
   for errand in Errand.all { run_errands(game, [:rest, errand]) }
+}
+
+test "so she can as she burns the last of her fuel, and after the survey has ended" {
+  set_time_limit(120s)
+  game = evening(5, each(Spot.station, :stream), each(0..=4), each(Spot.station, :stream))
+  boilings = List.filled(5, [Errand.browse, :boil]).flat_map(pair => copy pair[..])
+  for ending in [Errand.rest, :stake] {
+    run_errands(game, [Errand.rest] + boilings + [ending, :browse])
+    run_errands(game, [:rest, ending, :browse])
+  }
 }
 
 test "so she can from any evening, whatever she presses" (
   day: Day,
   spot: Spot,
   burnt: Burnt,
+  camp: Spot,
   errands: List<Errand>,
 ) {
   set_time_limit(120s)
-  run_errands(evening(day, spot, burnt), errands.first_items(12))
+  run_errands(evening(day, spot, burnt, camp), errands.first_items(12))
 }
