@@ -75,7 +75,8 @@ Each key that you type reaches the game at most once, but that it arrives as the
 - How far you can trust the stake page when it says that every other pass is "clearly above" yours. It can be wrong.
 - That the stake page's advice prints that list, warns about the weather just when it should, and fits the screen.
 - That a range has 16 bundles, all within reach, and that each pass is at most 28 m above the next lower one.
-- That the game takes no keys while the window is too small, that its advice stops when there's no time to follow it, and that a boiling is only called a measure of the drift if it is one.
+- That the game takes no keys while the window is too small, and that a boiling is only called a measure of the drift if it is one.
+- That the last night's messages only offer what you can still do, that a night with no fuel doesn't suggest boiling at once, and that the notebook's advice stops when the survey ends.
 - That Esc and a key that arrive together are reported as that key with Alt, and close the page.
 - That no mark on the map has the color of its background, under any sky, by day or night, with 16 colors, 256 or true color.
 - That five days are enough to reach every pass.
@@ -100,6 +101,7 @@ The tests play a few hundred ranges. These figures were measured once, on the fi
 | reading, notebook, standings, verdict | Readings, their corrections, how the passes compare, and who was right |
 | routes, travel | The quickest ways to known places |
 | plan | The stops of a plan, and when each would happen |
+| prospects | What she may yet do, which decides the advice that she's given |
 | main, app, view, narration | The terminal, the keys and the messages |
 | page, *_page, map_view, chart | Drawing |
 

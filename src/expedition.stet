@@ -31,7 +31,7 @@ pub table Refusal | message: Str {
   too_steep       | "The crags are too steep to climb."
   no_deadwood     | "There's no dry wood here. Look for deadwood in the forests."
   pack_full       | "Your pack can't hold another bundle."
-  no_fuel         | "You have no fuel. Gather a bundle of deadwood (g) in the forests."
+  no_fuel         | "You have no fuel."
   already_staked  | "Your report has been sent."
   no_step         | "There's no step to take back. Only your last three are remembered, and none from before you last travelled, boiled, gathered or rested."
   hour_turned     | "You can't take that step back. The hour has turned, and you've seen its sky."

@@ -2,6 +2,7 @@
 import ./calendar
 import ./expedition { Expedition, Refusal }
 import ./grid { Place }
+import ./prospects { can_boil_again, can_boil_now, can_walk_again }
 import ./reading { Reading }
 import ./thermometer { stated_error }
 
@@ -53,9 +54,16 @@ pub fn with_warning(trip: Expedition, message: Str) -> Text {
 
 // Why a key was refused, and what she can do about it.
 pub fn refusal(trip: Expedition, reason: Refusal) -> Text {
-  if reason is not :too_dark { return reason.message }
-  if calendar.is_past_last_dusk(trip.time) { return "{reason.message} You can still boil (b)." }
-  "{reason.message} You can still boil (b), or sleep until dawn (r)."
+  advice = remedy(reason, can_boil_now(trip), can_walk_again(trip)) else return reason.message
+  "{reason.message} {advice}"
+}
+
+table remedy(reason: Refusal, can_boil: Bool, can_walk: Bool) -> Str? {
+  :too_dark | true  | true  => "You can still boil (b), or sleep until dawn (r)."
+  :too_dark | true  | false => "You can still boil (b)."
+  :too_dark | false | true  => "You can sleep until dawn (r)."
+  :no_fuel  | _     | true  => "Gather a bundle of deadwood (g) in the forests."
+  _         | _     | _     => none
 }
 
 // What's worth saying about where she stands, if anything.
@@ -68,18 +76,25 @@ pub fn surroundings(trip: Expedition) -> Text {
       "{place_name(trip, trip.place)}: you last boiled here {duration(trip.time - entry.time)} ago."
     )
   } else if trip.land.pass_at(trip.place) is some(pass) {
-    notes.push("You stand on {pass.title}. No eye could say how high it is, but a kettle can (b).")
-  } else if trip.place == trip.land.station {
+    notes.push("You stand on {pass.title}.")
+    if can_boil_again(trip) {
+      notes.push("No eye could say how high it is, but a kettle can (b).")
+    }
+  } else if trip.place == trip.land.station and can_boil_again(trip) {
     notes.push("The Station's height is known, so boiling here (b) measures the weather alone.")
   }
 
-  if trip.has_deadwood(trip.place) { notes.push("There's a bundle of deadwood here (g).") }
+  if trip.has_deadwood(trip.place) and can_walk_again(trip) {
+    notes.push("There's a bundle of deadwood here (g).")
+  }
+
   if calendar.is_past_last_dusk(trip.time) {
     notes.push("Your last night has fallen.")
   } else if calendar.is_dark(trip.time) {
-    notes.push(
-      "Night has fallen: sleep until dawn (r). Boiling before and after measures the night's drift."
-    )
+    notes.push("Night has fallen: sleep until dawn (r).")
+    if can_boil_now(trip) {
+      notes.push("Boiling before and after measures the night's drift.")
+    }
   }
 
   notes.join(" ")

@@ -6,6 +6,7 @@ import ./expedition { Expedition }
 import ./narration { degrees, place_name }
 import ./notebook { Notebook }
 import ./page { accent, faint, plain }
+import ./prospects
 import ./reading { Reading }
 import ./thermometer
 
@@ -17,7 +18,11 @@ pub fn draw(trip: Expedition, selected: Size) -> Frame {
   var frame = page.new("Notebook", "Thermometer error ±{degrees(thermometer.stated_error)} °C")
   page.key_help(edit frame, [("↑↓", "choose a reading"), ("Esc", "back")])
   if trip.readings.is_empty() {
-    _ = page.paragraph(edit frame, 2, "The pages are blank. Boil the kettle (b) to take a reading.")
+    frame.put(1, 2, "The pages are blank.", plain)
+    if prospects.can_boil_again(trip) {
+      frame.append(" Boil the kettle (b) to take a reading.", plain)
+    }
+
     return frame
   }
 
@@ -73,7 +78,8 @@ fn draw_table(edit frame: Frame, trip: Expedition, notebook: Notebook, selected:
 
   measures = notebook.drift_measure_count().with_noun("measure", "measures")
   summary = "{trip.readings.size.with_noun("reading", "readings")}, with {measures} of the drift."
-  frame.put(1, page.rows - 2, "{summary} A return in a later hour adds one.", faint)
+  frame.put(1, page.rows - 2, summary, faint)
+  if prospects.can_return(trip) { frame.append(" A return in a later hour adds one.", faint) }
 }
 
 fn table_line(trip: Expedition, notebook: Notebook, entry: Reading) -> Text {

@@ -7,6 +7,7 @@ import ./land { Pass }
 import ./narration
 import ./page { accent, faint, plain, strong }
 import ./plan { Obstacle, Plan, Stop, max_stops }
+import ./prospects
 import ./standings
 
 const table_row = 4
@@ -62,7 +63,10 @@ fn draw_today(edit frame: Frame, trip: Expedition, choice: Pass, others: [Pass])
 
 fn draw_stops(edit frame: Frame, trip: Expedition, planned: Plan, choice: Pass, others: [Pass]) {
   if planned.stops.is_empty() {
-    frame.put(1, stops_row, "No stops yet. Add up to {max_stops} with the keys below.", faint)
+    frame.put(1, stops_row, "No stops yet.", faint)
+    if prospects.can_boil_again(trip) {
+      frame.append(" Add up to {max_stops} with the keys below.", faint)
+    }
   }
 
   schedule = planned.schedule(trip)
