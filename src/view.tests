@@ -88,6 +88,17 @@ test "a second boiling in the same hour isn't called a measure of the drift" {
   expect screen_after("lbbn").contains("2 readings, with 0 measures of the drift.")
 }
 
+test "each hour in which she boiled at the Station is one measure of the drift" {
+  (keys, summary) = each(
+    ("bb", "2 readings, with 1 measure"),
+    ("bbb", "3 readings, with 2 measures"),
+    ("bblbhb", "4 readings, with 2 measures"),
+    ("lbbrb", "3 readings, with 1 measure"),
+  )
+
+  expect screen_after("{keys}n").contains("{summary} of the drift.")
+}
+
 test "travel walks back to a camp, as the arrows would" {
   expect screen_after("lblltjj").contains("You would arrive at 07:20.")
   expect screen_after("lblltjj\r") == screen_after("lbllhh")
