@@ -90,3 +90,22 @@ test "whatever the readings, those at one place agree once corrected" (
     expect own.doubt <= doubt_of(Notebook(readings[..=at], benchmark).height(entry.place))
   }
 }
+
+// With so few hours, they're often shared.
+type Morning = Int where 6 <= it < 9
+
+test "a reading adds a measure just when it's its hour's first at the Station or an earlier camp" (
+  entries: List<(Spot, Morning)>,
+) {
+  visits = entries.first_items(20)
+    .sorted_by(((_, hour)) => hour)
+    .map(((x, hour)) => { (Place { x, y: 0 }, Hour(hour), 2400) })
+
+  var measures = 0
+  for at, (place, hour, _) in visits {
+    earlier = visits[..at].filter(visit => visit.0 == place)
+    has_level = place == station or not earlier.is_empty()
+    if has_level and earlier.all(visit => visit.1 != hour) { measures += 1 }
+    expect notebook_of(visits[..=at]).drift_measure_count() == measures
+  }
+}
