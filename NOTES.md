@@ -26,7 +26,7 @@
 - Water boils by the straight-line rule that surveyors used: at 100 °C at sea level under 1013 hPa, 1 °C lower for each 300 m, and 0.03 °C lower for each hPa that the weather takes away.
 - She knows the Station's height. It's the only figure about the range that the notebook uses and she didn't measure.
 - She sets out at 06:00 with 4 bundles, and her pack holds 5. A range has 16 more, in its forests, and they don't grow back.
-- Boiling and gathering each take 30 minutes. A reading has the pressure of the hour in which the fire was lit. So a second boiling at a camp in the same hour is averaged with the first, and isn't called a measure of the drift.
+- Boiling and gathering each take 30 minutes. A reading has the pressure of the hour in which the fire was lit. So a second boiling at a camp in the same hour is averaged with the first, and isn't called a measure of the drift. Each hour in which she boiled at the Station counts as one measure.
 - A step takes 10 minutes along a stream, 15 in a meadow, 20 in a forest, and 30 on scree or a pass. Crags can't be climbed.
 - `u` on the map takes back her last step, for nothing, and then the one before. A step is one square walked with an arrow or `h`, `j`, `k` or `l`. Only her last three are remembered, and each range begins with none.
 - Travel, a stop of a plan, a boiling, a gathering and a rest can't be taken back, and nor can any step before them. Pages, and keys that are refused, make no difference.

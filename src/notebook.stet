@@ -55,9 +55,12 @@ pub fn Notebook.new(readings: [Reading], benchmark: Benchmark) -> Notebook {
   notebook
 }
 
-// A tie between two readings of one hour only measures the thermometer, so it isn't counted.
+// Each hour in which she boiled at a place counts once, since a second reading in it only measures
+// the thermometer. A camp's first hour doesn't count, as there's nothing to compare it with.
 pub fn Notebook.drift_measure_count(self) -> Size {
-  @ties.count(tie => not (tie.terms is [from, to] and from.hour == to.hour))
+  visits = Set.of(@readings.map(entry => (entry.place, entry.hour())))
+  camps = Set.of(@readings.map(entry => entry.place).filter(place => place != @benchmark.place))
+  visits.size - camps.size
 }
 
 pub fn Notebook.drift(self, hour: Hour) -> Estimate { @estimate([Term { sign: 1.0, hour }]) }
