@@ -170,6 +170,17 @@ test "a letter needs a camp, eight stops fill a plan, and x empties it" {
   expect rows(game.send("x")) == no_stops and rows(game.send(backspace)) == no_stops
 }
 
+test "a full plan or an impossible stop is the reason, before a letter that has no camp" {
+  (keys, reason) = each(
+    ("prrrrrrrr", "A plan holds no more than 8 stops."),
+    ("pbbbbpbp", "Nothing can follow a stop that has become impossible."),
+    ("p", "You have no camp with that letter."),
+  )
+
+  var game = game_after(1, keys)
+  expect message(game.send("A")) == "Not added. {reason}"
+}
+
 test "Ctrl-H removes the last stop, and doesn't walk on the map" {
   var game = game_after(1, "pbb")
   expect rows(game.send(ctrl_h)) == ["Boil at Station Day 1 06:00 3/5 - - - -"]
