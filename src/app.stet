@@ -200,6 +200,15 @@ fn App.press_in_plan(edit self, key: Key, choice: Pass) {
 
 // Returns the reason if a stop isn't added.
 fn App.change_plan(edit self, key: Key) -> Obstacle? {
+  // Whichever key adds a stop, a full plan is the first reason, and an impossible stop the second.
+  claim if key is :char('0'..='5' | 'A'..='Z' | 'b' | 'g' | 'r') {
+    if old @plan.stops.size == 8 {
+      result is some(:plan_full)
+    } else if (old @plan).schedule(@trip).obstacle is not none {
+      result is some(:blocked)
+    }
+  }
+
   match key {
     :backspace => @plan.remove_last()
     :char('x') => @plan = Plan()

@@ -181,6 +181,50 @@ test "a full plan or an impossible stop is the reason, before a letter that has 
   expect message(game.send("A")) == "Not added. {reason}"
 }
 
+// The keys that add a stop, with a letter that may have a camp and two that never do here.
+const stop_keys = "012345ABZbgr"
+
+// Every reason that applies to this key, in the order of NOTES.md. From `no_way` on, these only
+// hold for the first stop of a plan, on the last night.
+fn reasons(game: App, key: Char) -> List<Obstacle> {
+  trip = game.trip
+  goal = match key {
+    '0' => some(trip.land.station)
+    '1'..='5' => trip.land.passes[Int(key) - Int('1')]
+    'A'..='Z' => narration.camps(trip).get(Int(key) - Int('A'))
+    else => trip.place
+  }
+
+  checks: List<(Obstacle, Bool)> = [
+    (:plan_full, game.plan.stops.size == 8),
+    (:blocked, game.plan.schedule(trip).obstacle is not none),
+    (:no_camp, goal is none),
+    (:no_way, goal is some(place) and not trip.has_seen(place)),
+    (:no_fuel, key is not 'g' | 'r' and trip.fuel == 0),
+    (:no_room, key == 'g' and trip.fuel == 5),
+    (:last_night, key is 'g' | 'r' or goal != trip.place),
+  ]
+
+  checks.filter(check => check.1).map(check => check.0)
+}
+
+test "whichever key adds a stop, the page gives the first reason that applies" {
+  set_time_limit(120s)
+
+  // She has 4 bundles and no camp, no fuel and a camp, or a full pack.
+  var game = game_after(1, each("", "lbbbbl", "hhg"))
+
+  // By the last night, a planned rest has become impossible.
+  _ = game.send("p{"r".repeat(each(0, 1, 8))}p")
+  while game.trip.time < (4 * 24 + 20) * 60 { game.press(:char('r')) }
+  game.press(:char('p'))
+  for key in stop_keys.chars {
+    var tried = copy game
+    expected = reasons(game, key).first().map(reason => "Not added. {reason.message}") else ""
+    expect message(tried.send("{key}")) == expected
+  }
+}
+
 test "Ctrl-H removes the last stop, and doesn't walk on the map" {
   var game = game_after(1, "pbb")
   expect rows(game.send(ctrl_h)) == ["Boil at Station Day 1 06:00 3/5 - - - -"]
