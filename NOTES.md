@@ -46,7 +46,7 @@
 - She can plan by day or night, until her time is up or she has staked. A plan has up to eight stops, and each range begins with none. Closing the page keeps it.
 - Each stop starts where the one before leaves her, and takes the quickest way over ground that she has seen. If night stops its walk or its gathering, she sleeps there until dawn and goes on by the same way. Boiling doesn't wait for dawn.
 - A stop for deadwood takes the nearest that she has seen and that no earlier stop takes, even on the spot.
-- A stop isn't added if the plan is full, there's no such camp yet, she knows no way there or to any deadwood, she'd have no fuel to boil or no room to gather, or it would mean sleeping through the last night. The page gives the first of those reasons that applies.
+- A stop isn't added if the plan is full, one of its stops has become impossible, there's no such camp yet, she knows no way there or to any deadwood, she'd have no fuel to boil or no room to gather, or it would mean sleeping through the last night. The page gives the first of those reasons that applies.
 - The plan page compares the passes with one choice, and opens on the same one as the stake page. Today's differences are at the top. Each row has what and where, when the boiling, gathering or rest begins, the fuel left after it, and the doubt that each difference would then have, or a dash if either pass would have no reading. It never guesses a reading or a difference.
 - A stop's place that has no name is given in squares from where she stands, such as `2N 3E`.
 - The rows are always worked out afresh. So after she acts by hand or sees new ground, "on the spot" and "the nearest deadwood" may be other places, and a stop may come sooner.

@@ -59,6 +59,7 @@ A doubt depends only on where and when you boil, so `p` can show it before you w
 - Enter on the plan page carries out just the first stop, and takes it off the plan. The stop happens at the place and time on its row, and leaves the fuel on its row: a boiling burns one bundle for one reading, a gathering adds one bundle, and a rest does neither. It never sleeps through the last night. If the first row has no figures, Enter changes nothing. Which place a stop leads to, its doubts, and when it's refused are only tested.
 - From dusk on the fifth day until your time is up, the message that the map is given ends with "Sleeping (r) now ends the survey." That it fits the screen is only tested.
 - `p` on the map, and every key on the plan page but Enter, leaves the survey as it was. A plan has eight stops at most, and each range begins with none.
+- Whichever key would add a stop, a full plan is the first reason for refusing it, and a stop that has become impossible is the second. The order of the other reasons, and showing them, are only tested.
 
 The compiler also checks that only src/app.stet can boil, stake or make a range, that no key can read a verdict, and that drawing a page can't press a key, walk, rest or gather. That doesn't prove that the truth stays hidden, since src/app.stet or src/expedition.stet could still hand it to a page. That they don't is only tested.
 

@@ -212,6 +212,9 @@ fn App.change_plan(edit self, key: Key) -> Obstacle? {
   match key {
     :backspace => @plan.remove_last()
     :char('x') => @plan = Plan()
+    :char(letter) if letter is 'A'..='Z' => {
+      @plan.add_camp(@trip, Int(letter) - Int('A')) catch obstacle { return obstacle }
+    }
     else => @plan.add(@trip, try stop_for(@trip, key)) catch obstacle { return obstacle }
   }
 
@@ -234,14 +237,11 @@ fn App.make_first_stop(edit self) {
   }
 }
 
-// The stop that this key adds to a plan, if it's one of those that do.
+// The stop that this key adds to a plan, if it's one of those that do and not a camp's letter.
 fn stop_for(trip: Expedition, key: Key) -> Stop? {
   match key {
     :char('0') => :boil_at(trip.land.station)
     :char(digit) if digit is '1'..='5' => :boil_at(trip.land.passes[Int(digit) - Int('1')])
-    :char(letter) if letter is 'A'..='Z' => {
-      :boil_at(narration.camps(trip).get(Int(letter) - Int('A')) else fail Obstacle.no_camp)
-    }
     :char('b') => :boil
     :char('g') => :gather
     :char('r') => :rest

@@ -5,6 +5,7 @@ import ./calendar { Minute }
 import ./expedition { Expedition, boiling_minutes, gathering_minutes, pack_size, resting_minutes }
 import ./grid { Direction, Place }
 import ./land { Land, Pass }
+import ./narration
 import ./notebook { Boiling }
 import ./routes { Routes }
 
@@ -15,7 +16,7 @@ pub type Stop = boil_at(Place) | boil | gather | rest
 
 pub fn Stop.is_boiling(self) -> Bool { self is :boil_at(_) | :boil }
 
-// Why a stop can't be added, or can no longer be made.
+// Why a stop can't be added, or can no longer be made. The first that applies is given.
 pub table Obstacle | message: Str {
   plan_full        | "A plan holds no more than {max_stops} stops."
   blocked          | "Nothing can follow a stop that has become impossible."
@@ -47,11 +48,20 @@ pub type Plan { pub readonly stops: List<Stop> = [] }
 pub fn Plan.new() -> Plan { Plan {} }
 
 pub fn Plan.add(edit self, trip: Expedition, stop: Stop) {
-  if @stops.size == max_stops { fail Obstacle.plan_full }
-  schedule = @schedule(trip)
-  if schedule.obstacle is not none { fail Obstacle.blocked }
-  _ = next_leg(trip, schedule.legs, stop)
+  @need_room(trip)
+  _ = next_leg(trip, @schedule(trip).legs, stop)
   @stops.push(stop)
+}
+
+// Adds a boiling at one of her camps, which are numbered from 0.
+pub fn Plan.add_camp(edit self, trip: Expedition, number: Int) {
+  @need_room(trip)
+  @add(trip, :boil_at(narration.camps(trip).get(number) else fail Obstacle.no_camp))
+}
+
+fn Plan.need_room(self, trip: Expedition) {
+  if @stops.size == max_stops { fail Obstacle.plan_full }
+  if @schedule(trip).obstacle is not none { fail Obstacle.blocked }
 }
 
 pub fn Plan.remove_last(edit self) { _ = @stops.pop() }
