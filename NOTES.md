@@ -1,8 +1,7 @@
 # Notes
 
 ## Open questions about the spec
-1. Should `u` take back a step during which the hour turned? The ticket for `u` makes no exception, but the map has by then shown the new hour's sky, so a step and `u` would be a free forecast. Rule 10 is kept, and such a step stays. That's one step in six along a stream, and one in two on scree, where two steps in a row can never both be taken back. Allowing it would mean letting her see the sky up to 90 minutes ahead.
-2. Should `u` reach back past a boiling, a gathering or a rest? The ticket names only travel and plans. Turning the clock back past one would either erase it or leave her with a reading, a bundle or a sky from a time that hasn't come (rules 1 to 3, and 10). So the steps before one stay.
+None.
 
 ## Rules that must always hold
 1. Every reading follows from the true height of where I stood and that hour's pressure, within the stated error of the thermometer.
@@ -39,10 +38,11 @@
 - The notebook advises neither a boiling nor a return once her time is up or she has staked. On the last night it only advises a return if her fuel would last to one where she stands.
 - Advice for a later day stays until the last dusk, without asking whether she could reach the wood or the camp in time. The lists of keys and the commission never change.
 - The pressure is the same all over the range. The sky hints at it, and sets how far she sees. The notebook records the sky and doesn't use it.
+- She looks around when she sets out, steps or rests, and not after boiling or gathering.
 - Crags hide the ground behind them, but not other crags or passes. Travel only crosses ground that she has seen.
 - Each pass is 15 to 28 m above the next lower one. Nothing on the map hints at their order.
 - The notebook assumes how large and how slow weather's swings usually are, which is the same in every game. Before any return or Station reading it corrects nothing, and long after one its correction fades to nothing.
-- The doubts on the heights are cautious: after many returns to camps, they cover the truth far more often than the stated 19 times in 20.
+- The doubts on the heights are cautious: after many returns to camps, they cover the truth far more often than the stated 19 times in 20. The widest doubts on the differences may cover it only about 9 times in 10, and "clearly above" may rarely be wrong.
 - She can plan by day or night, until her time is up or she has staked. A plan has up to eight stops, and each range begins with none. Closing the page keeps it.
 - Each stop starts where the one before leaves her, and takes the quickest way over ground that she has seen. If night stops its walk or its gathering, she sleeps there until dawn and goes on by the same way. Boiling doesn't wait for dawn.
 - A stop for deadwood takes the nearest that she has seen and that no earlier stop takes, even on the spot.

@@ -26,7 +26,7 @@ It needs a UTF-8 terminal of at least 80 by 24.
 
 A terminal can't tell Alt from an Esc that arrives together with the next key, so any key with Alt, or within 50 ms of Esc, counts as Esc alone. It does nothing on the map or the verdict, and closes any other page. Esc and then a key, typed at an ordinary pace, are two keys.
 
-A figure such as `2414 ±12` covers the truth about 19 times in 20, and more often once you have returned to several camps. Two passes can be compared closely even while both their heights are in doubt, so look at the differences under `s`. One is green or red only if it's larger than its doubt, and the doubt is 100 m or less. Boiling once on each pass wins about half of all games, and going back to the closest rivals wins about nine in ten.
+A figure such as `2414 ±12` covers the truth about 19 times in 20, and more often once you have returned to several camps. The very widest doubts cover it about 9 times in 10. Two passes can be compared closely even while both their heights are in doubt, so look at the differences under `s`. One is green or red only if it's larger than its doubt, and the doubt is 100 m or less. Boiling once on each pass wins about half of all games, and going back to the closest rivals wins about nine in ten.
 
 A doubt depends only on where and when you boil, so `p` can show it before you walk. A plan has up to eight stops, and each row has its stop's time, the fuel left and the doubt on each difference. Planning is free. Walks keep to ground that you have seen, and you sleep wherever night stops one.
 

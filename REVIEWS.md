@@ -1,5 +1,7 @@
 # Reviews
 
+The five bugs below are fixed. The owner has settled each gap and question, and the game stays as it is on all of them.
+
 ## 2027-01-08, at ff3af09
 Two small bugs, both in what a page says. No panic, lost reading, or wrong height, doubt, time or fuel turned up. Each list of keys begins after Space, which closes the commission.
 
