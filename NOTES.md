@@ -34,7 +34,7 @@ None.
 - If no step can be taken back, `u` only says why. Once her time is up, that's the mail coach, as for `t`.
 - From 20:00 to 06:00 she can boil, but not walk or gather, and resting sleeps until dawn. Nightfall stops travel (`t`) where it is.
 - At 06:00 after the fifth day she can only read her notebook and stake. From dusk on the fifth day until then, every message on the map ends with the warning that sleeping ends the survey, and none tells her to sleep until dawn, to come back or to boil in the morning. `r` doesn't ask first. The question that `q` asks has no warning, since `r` there only carries on.
-- On a night with no fuel, she isn't told that she can still boil, or to boil before and after sleeping. On the last night no message mentions deadwood, and if she has no fuel, none offers a boiling and the plan page doesn't invite a stop.
+- On a night with no fuel, she isn't told that she can still boil, or to boil before and after sleeping. On the last night the map's message never mentions deadwood. If she has no fuel then, it offers no boiling, and the plan page doesn't invite a stop.
 - The notebook advises neither a boiling nor a return once her time is up or she has staked. On the last night it only advises a return if her fuel would last to one where she stands.
 - Advice for a later day stays until the last dusk, without asking whether she could reach the wood or the camp in time. The lists of keys and the commission never change.
 - The pressure is the same all over the range. The sky hints at it, and sets how far she sees. The notebook records the sky and doesn't use it.

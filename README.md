@@ -57,7 +57,7 @@ A doubt depends only on where and when you boil, so `p` can show it before you w
 - A step with an arrow or `h`, `j`, `k` or `l` is remembered with the two before it, and each range begins with none. Any other key that passes time forgets them all, and only `u` on the map takes one back.
 - Within a survey, only `u` turns the clock back, and never into an earlier hour or to before the end of a boiling.
 - Enter on the plan page carries out just the first stop, and takes it off the plan. The stop happens at the place and time on its row, and leaves the fuel on its row: a boiling burns one bundle for one reading, a gathering adds one bundle, and a rest does neither. It never sleeps through the last night. If the first row has no figures, Enter changes nothing. Which place a stop leads to, its doubts, and when it's refused are only tested.
-- From dusk on the fifth day until your time is up, the message that the map is given ends with "Sleeping (r) now ends the survey." That it fits the screen is only tested.
+- From dusk on the fifth day until your time is up, the message that the map is given ends with "Sleeping (r) now ends the survey." Only the question that `q` asks takes its place. That it fits the screen is only tested.
 - `p` on the map, and every key on the plan page but Enter, leaves the survey as it was. A plan has eight stops at most, and each range begins with none.
 - Whichever key would add a stop, a full plan is the first reason for refusing it, and a stop that has become impossible is the second. The order of the other reasons, and showing them, are only tested.
 

@@ -71,7 +71,7 @@ test "in range 1000, the weather puts every other pass above one that isn't the 
 fn words_on(frame: Frame) -> Text { frame.text().words().map(word => Text(word)).join(" ") }
 
 // Tries a rest on a copy.
-fn has_time_after_rest(trip: Expedition) -> Bool {
+pub fn has_time_after_rest(trip: Expedition) -> Bool {
   var rested = copy trip
   rested.rest() catch _ { return false }
   not rested.is_over()

@@ -1,4 +1,5 @@
 // Checks what she's told at night, and once the survey has ended.
+import ./advice { has_time_after_rest }
 import ./app { App, key_for, playing }
 import ./calendar
 import ./expedition { Expedition, moved_to }
@@ -97,13 +98,6 @@ table Errand | keys: Str {
   read_help  | "? "
   stay       | "qn"
   stake      | "s\r"
-}
-
-// Whether she could do anything but stake after a rest, which is tried on a copy.
-fn has_time_after_rest(trip: Expedition) -> Bool {
-  var rested = copy trip
-  rested.rest() catch _ { return false }
-  not rested.is_over()
 }
 
 // What's still open to her, which is found by trying it on copies.
