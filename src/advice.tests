@@ -1,5 +1,4 @@
 // Checks that the player can rely on what she's told, such as that a pass is clearly the lowest.
-import extra/tui { Frame }
 import ./calendar
 import ./expedition { Expedition, moved_to, truth_of }
 import ./field_page
@@ -7,6 +6,7 @@ import ./grid
 import ./narration
 import ./notebook { Notebook }
 import ./notebook_page
+import ./player { words_of }
 import ./reading { Reading }
 import ./stake_page
 import ./standings
@@ -28,7 +28,7 @@ fn tally(ranges: Int, survey: fn(Int) -> Expedition) -> Tally {
 
     // The verdict is never surer of her notebook than the stake page was, or less sure.
     trip.stake(choice)
-    report = words_on(verdict_page.draw(trip, trip.verdict() else panic("she has staked")))
+    report = words_of(verdict_page.draw(trip, trip.verdict() else panic("she has staked")).text())
     expect report.contains("Your name is made.") == (is_clear and is_right)
     expect report.contains("beyond doubt") == (is_clear and is_right)
   }
@@ -67,9 +67,6 @@ test "in range 1000, the weather puts every other pass above one that isn't the 
   expect not screen.contains("clearly") and screen.contains("the weather alone could")
 }
 
-// What's on the screen, without its line breaks.
-fn words_on(frame: Frame) -> Text { frame.text().words().map(word => Text(word)).join(" ") }
-
 // Tries a rest on a copy.
 pub fn has_time_after_rest(trip: Expedition) -> Bool {
   var rested = copy trip
@@ -78,7 +75,7 @@ pub fn has_time_after_rest(trip: Expedition) -> Bool {
 }
 
 fn expect_timely_message(trip: Expedition, message: Str) {
-  screen = words_on(field_page.draw(trip, narration.with_warning(trip, message)))
+  screen = words_of(field_page.draw(trip, narration.with_warning(trip, message)).text())
   has_time = has_time_after_rest(trip)
   expect has_time or not (screen.contains("before and after") or screen.contains("again later"))
   expect screen.contains("ends the survey.") == (not has_time and not trip.is_over())
@@ -94,7 +91,7 @@ test "she's only told to do what there's time for, and is warned before she slee
     here = narration.surroundings(trip)
     expect_timely_message(trip, "You rest for 1 h. {here}")
     expect here.contains("before and after") == (has_time and calendar.is_dark(trip.time))
-    expect words_on(stake_page.draw(trip, :wind)).contains("then the other") == has_time
+    expect words_of(stake_page.draw(trip, :wind).text()).contains("then the other") == has_time
     if trip.is_over() { break }
 
     // A return, the Station and a new camp each have their own message.

@@ -8,7 +8,7 @@ import ./expedition { Expedition, is_same_survey, with_all_seen }
 import ./grid { Direction }
 import ./land { Pass }
 import ./narration
-import ./plan_page
+import ./player { plan_rows }
 import ./routes { Routes }
 import ./standings
 import ./surveyors
@@ -75,8 +75,7 @@ fn App.do_by_hand(edit self, wish: Wish) -> Int? {
 fn promised(game: App, choice: Pass) -> List<Text> {
   var browsing = copy game
   browsing.play("phhhh" + "l".repeat(Int(choice)))
-  plan_page.rows(view.current_page(browsing).text())
-    .map(row => Text(row.cut_text("Day ").1 else ""))
+  plan_rows(view.current_page(browsing).text()).map(row => Text(row.cut_text("Day ").1 else ""))
 }
 
 // The same figures, for an action that has been done.

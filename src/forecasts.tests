@@ -1,14 +1,13 @@
 // Presses the same keys in games that have had the same weather so far, and differ from the next
 // hour on. Until she stakes, she has to see the same in all of them.
-import extra/term_ui as ui
-import extra/tui { Key, Run }
+import extra/tui { Key }
 import ./app { App, Move, key_for, playing, with_trip }
 import ./expedition { Expedition, moved_to, with_future }
 import ./land { Pass }
+import ./player { render }
 import ./surveyors
 import ./thermometer { Pressure }
 import ./travel
-import ./view
 import ./weather { Sky }
 
 // Each sky, with pressures from far above any real one to far below.
@@ -19,11 +18,6 @@ const futures: List<(Sky, Pressure)> = [
   (:rain, 9_950),
   (:storm, 9_550),
 ]
-
-fn screen_of(edit game: App) -> List<List<Run>> {
-  var session = ui.Session.new((80, 24))
-  session.render((edit provider) => with ui.View = edit provider { view.show(edit game) }).runs()
-}
 
 // There's a twin for each future. Each plays on, so a forecast that's kept for later would show
 // too.
@@ -38,12 +32,12 @@ fn Games.press(edit self, key: Key) {
   // Otherwise a screen that she has already seen would become a forecast.
   expect @real.trip.time / 60 >= shown
 
-  screen = screen_of(edit @real)
+  screen = render(edit @real, "").runs()
   for at, (sky, pressure) in futures {
     edit twin = @twins[at]
     twin = with_trip(twin, with_future(twin.trip, @real.trip, sky, pressure))
     twin.press(key)
-    expect screen_of(edit twin) == screen
+    expect render(edit twin, "").runs() == screen
   }
 }
 

@@ -50,7 +50,7 @@ test "it says so if there's no terminal" {
 }
 
 // Plays range 1, and returns the last screen. The keys in each burst arrive together.
-fn frame_after(bursts: [Str], pause: Duration = 500ms) -> tui.Frame {
+fn terminal_frame(bursts: [Str], pause: Duration = 500ms) -> tui.Frame {
   run_as_written()
   Env.arguments = ["1"]
   Stdout.out.clear()
@@ -65,25 +65,25 @@ fn frame_after(bursts: [Str], pause: Duration = 500ms) -> tui.Frame {
   screen.frame(0)
 }
 
-fn screen_after(bursts: [Str], pause: Duration = 500ms) -> Text {
-  frame_after(bursts, pause).text()
+fn terminal_text(bursts: [Str], pause: Duration = 500ms) -> Text {
+  terminal_frame(bursts, pause).text()
 }
 
 test "Alt-b, Alt-r and Alt-l do nothing on the map" {
-  screen = screen_after([each("\x1bb", "\x1br", "\x1bl")])
+  screen = terminal_text([each("\x1bb", "\x1br", "\x1bl")])
   expect screen.contains("Day 1 of 5, 06:00") and screen.contains("4/5")
-  expect screen == screen_after([])
+  expect screen == terminal_text([])
 }
 
 test "Alt-b and Alt-Enter only close the stake page" {
-  map = screen_after([])
-  expect screen_after(["s"]).contains("Stake your reputation")
-  expect screen_after(["s", "\x1bb"]) == map
-  expect screen_after(["s", "\x1bb", "s", "\x1b\r"]) == map
+  map = terminal_text([])
+  expect terminal_text(["s"]).contains("Stake your reputation")
+  expect terminal_text(["s", "\x1bb"]) == map
+  expect terminal_text(["s", "\x1bb", "s", "\x1b\r"]) == map
 }
 
 test "Esc and then a key, at an ordinary pace, are two keys" {
-  screen = screen_after(["s", "\x1b", "b"], each(500ms, 100ms))
+  screen = terminal_text(["s", "\x1b", "b"], each(500ms, 100ms))
   expect screen.contains("Day 1 of 5, 06:30") and screen.contains("3/5")
   expect screen.contains("The water boils at 96.22")
 }
@@ -110,14 +110,14 @@ test "on every page, any key with Alt counts as Esc alone, which leaves the map 
     ("bs\r", "n"),
   )
 
-  closed = screen_after([start])
-  expect (screen_after([start, opener]) == closed) == opener.is_empty()
-  expect screen_after([start, opener, "\x1b"]) == closed
+  closed = terminal_text([start])
+  expect (terminal_text([start, opener]) == closed) == opener.is_empty()
+  expect terminal_text([start, opener, "\x1b"]) == closed
   for byte in 0..128 {
-    expect screen_after([start, opener, "\x1b{Char(u8(byte))}"]) == closed
+    expect terminal_text([start, opener, "\x1b{Char(u8(byte))}"]) == closed
   }
 
-  for key in longer_alt_keys { expect screen_after([start, opener, key]) == closed }
+  for key in longer_alt_keys { expect terminal_text([start, opener, key]) == closed }
 }
 
 test "with 16 colors, the forests, the crags, the scree and the unseen ground can all be seen" {
@@ -130,7 +130,7 @@ test "with 16 colors, the forests, the crags, the scree and the unseen ground ca
     ("lllkkkk" + "r".repeat(15), "Fair", ".", 5),
   )
 
-  frame = frame_after([keys])
+  frame = terminal_frame([keys])
   expect frame.text().contains(weather)
 
   // This cuts off what's beside and below the map.

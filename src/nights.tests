@@ -3,62 +3,58 @@ import ./advice { has_time_after_rest }
 import ./app { App, key_for, playing }
 import ./calendar
 import ./expedition { Expedition, moved_to }
-import ./field_page { message_row }
 import ./grid { Place }
 import ./narration
-import ./view { screen_after }
+import ./player { map_message, screen_after }
+import ./view
 
 const warning = "Sleeping (r) now ends the survey."
 
-// The map's message, without its line breaks.
-fn message(screen: Str) -> Text {
-  screen.lines()[message_row..23].join(" ").words().map(word => Text(word)).join(" ")
-}
-
 test "a key that's refused on the last night leaves the warning" {
   held = "r".repeat(73) + "l".repeat(7)
-  screen = screen_after(held + each("", "t", "g"))
+  screen = screen_after(1, held + each("", "t", "g"))
   expect screen.contains("Day 5 of 5, 20:05") and screen.contains("4/5")
-  expect message(screen) == "It's too dark for that. You can still boil (b). {warning}"
-  expect message(screen_after(held + "u"))
+  expect map_message(screen) == "It's too dark for that. You can still boil (b). {warning}"
+  expect map_message(screen_after(1, held + "u"))
     == "You can't take that step back. The hour has turned, and you've seen its sky. {warning}"
 
-  morning = screen_after(held + "ur")
-  expect morning.contains("Coach day, 06:00") and not message(morning).contains("Sleeping")
+  morning = screen_after(1, held + "ur")
+  expect morning.contains("Coach day, 06:00") and not map_message(morning).contains("Sleeping")
 }
 
 test "on the last night with no fuel, she's told neither to gather nor to boil" {
   dusk = "bbbb" + "r".repeat(72)
-  expect screen_after(dusk).contains("Day 5 of 5, 20:00") and screen_after(dusk).contains("0/5")
-  expect message(screen_after(dusk + "b")) == "You have no fuel. {warning}"
-  expect message(screen_after(dusk + "g")) == "It's too dark for that. {warning}"
+  expect screen_after(1, dusk).contains("Day 5 of 5, 20:00")
+    and screen_after(1, dusk).contains("0/5")
+  expect map_message(screen_after(1, dusk + "b")) == "You have no fuel. {warning}"
+  expect map_message(screen_after(1, dusk + "g")) == "It's too dark for that. {warning}"
 }
 
 test "on the last night, she isn't offered the deadwood that she stands on" {
-  screen = screen_after("r".repeat(73) + "lljr")
+  screen = screen_after(1, "r".repeat(73) + "lljr")
   expect screen.contains("Day 5 of 5, 20:40") and screen.contains("@≡")
-  expect message(screen) == "You rest for 1 h. Your last night has fallen. {warning}"
+  expect map_message(screen) == "You rest for 1 h. Your last night has fallen. {warning}"
 }
 
 test "on an earlier night with no fuel, she's told to sleep and to gather, but not to boil" {
   dusk = "bbbb" + "r".repeat(12)
-  screen = screen_after(dusk)
+  screen = screen_after(1, dusk)
   expect screen.contains("Day 1 of 5, 20:00") and screen.contains("0/5")
-  expect message(screen).ends_with("Night has fallen: sleep until dawn (r).")
-  expect message(screen_after(dusk + "l"))
+  expect map_message(screen).ends_with("Night has fallen: sleep until dawn (r).")
+  expect map_message(screen_after(1, dusk + "l"))
     == "It's too dark for that. You can sleep until dawn (r)."
-  expect message(screen_after(dusk + "b"))
+  expect map_message(screen_after(1, dusk + "b"))
     == "You have no fuel. Gather a bundle of deadwood (g) in the forests."
-  expect message(screen_after("r".repeat(14) + "l"))
+  expect map_message(screen_after(1, "r".repeat(14) + "l"))
     == "It's too dark for that. You can still boil (b), or sleep until dawn (r)."
 }
 
 test "once her time is up or she has staked, the notebook gives no advice" {
   ending = each("r".repeat(75), "s\r")
-  expect screen_after("{ending}n").lines()[2].trim() == "The pages are blank."
+  expect screen_after(1, "{ending}n").lines()[2].trim() == "The pages are blank."
   summary = "1 reading, with 1 measure of the drift."
-  expect screen_after("b{ending}n").lines()[22].trim() == summary
-  expect screen_after("bn").lines()[22].trim() == "{summary} A return in a later hour adds one."
+  expect screen_after(1, "b{ending}n").lines()[22].trim() == summary
+  expect screen_after(1, "bn").lines()[22].trim() == "{summary} A return in a later hour adds one."
 }
 
 type Day = Int where 4 <= it <= 5
@@ -145,7 +141,7 @@ fn expect_sound_advice(game: App) {
   (trip, screen) = (game.trip, view.current_page(game).text())
   can = chances(trip)
   match game.page {
-    :field if trip.staked is none => expect_sound_message(trip, message(screen), can)
+    :field if trip.staked is none => expect_sound_message(trip, map_message(screen), can)
     :notebook(_) if trip.readings.is_empty() => expect screen.contains("(b)") == can.boil
     :notebook(_) => expect screen.contains("A return") == can.return_later
     :plan(_, _) if game.plan.stops.is_empty() => expect screen.contains("Add up to") == can.boil

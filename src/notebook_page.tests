@@ -1,6 +1,5 @@
+import ./player { words_of }
 import ./surveyors
-
-fn words_of(line: Str) -> Text { line.words().map(word => Text(word)).join(" ") }
 
 test "each reading is shown as she took it, beside the notebook's correction" {
   trip = surveyors.methodical_survey(each(1..4))

@@ -1,5 +1,5 @@
 // Reads the page as a player would, and checks each figure, bar and color against the notebook.
-import ./app { key_for, playing }
+import ./player { game_after, screen_after, tour, words_of }
 import ./surveyors
 import ./view
 
@@ -8,8 +8,6 @@ const hint = "To compare two passes closely, boil on one, then the other, then t
 const last_hint = "There's no time left to walk to another pass."
 
 fn row_of(pass: Pass) -> Size { 8 + 2 * Int(pass) }
-
-fn words_of(line: Str) -> Text { line.words().map(word => Text(word)).join(" ") }
 
 // The bar has 6 m to a column, with no difference in column 52.
 fn expect_bar(cells: [Char], rise: Estimate) {
@@ -130,12 +128,6 @@ test "a pass where she hasn't boiled has no figure, and is never ruled out" {
   expect guessed.count("±") == 1 and guessed.contains("naming it would be a guess")
 }
 
-fn screen_after(seed: Int, keys: Str) -> Frame {
-  var game = playing(Expedition(seed))
-  for char in keys.chars { game.press(key_for(char)) }
-  view.current_page(game)
-}
-
 // The difference and its bar are all that's colored to the right of the pass's height.
 fn expect_difference(frame: Frame, pass: Pass, figures: Str, color: tui.Color) {
   runs = frame.runs()[row_of(pass)].filter(run => run.style.color is not :usual)
@@ -143,12 +135,8 @@ fn expect_difference(frame: Frame, pass: Pass, figures: Str, color: tui.Color) {
   expect runs.all(run => run.style.color == color)
 }
 
-// One boiling on each pass of range 1000.
-const hasty_keys =
-  "lllkkkkkkkkkbjjjjhhhhhkkkkbkkjjjjjjjjjlghhhhhhkrkkkkkkbkkkkhhhhhhjjjjbjjjhgjjjjlghhhhhkkkkkkkkb"
-
 test "a lead with a wide doubt is yellow, and doesn't rule out the lowest pass" {
-  frame = screen_after(1000, "{hasty_keys}s")
+  frame = view.current_page(game_after(1000, "{tour}s"))
   expect frame.text().contains("stake on The Notch")
   expect_difference(frame, :raven, "+381 ±263", :yellow)
   expect_difference(frame, :wind, "+267 ±229", :yellow)
@@ -157,12 +145,12 @@ test "a lead with a wide doubt is yellow, and doesn't rule out the lowest pass" 
   expect words_of(frame.text())
     .contains("haven't ruled out: Raven Col, Wind Gap, Ibex Pass. {warning} {hint}")
 
-  verdict = screen_after(1000, "{hasty_keys}s\r").text()
+  verdict = screen_after(1000, "{tour}s\r")
   expect verdict.contains("A near miss.") and verdict.contains("18 m higher than Wind Gap")
 }
 
 test "a lower pass is only red if its doubt is narrow, and is named either way" {
-  frame = screen_after(1000, "{hasty_keys}s1")
+  frame = view.current_page(game_after(1000, "{tour}s1"))
   expect_difference(frame, :wind, "-114 ±67", :red)
   expect_difference(frame, :ibex, "-105 ±112", :yellow)
   expect_difference(frame, :monk, "-291 ±245", :yellow)
@@ -173,7 +161,7 @@ test "a lower pass is only red if its doubt is narrow, and is named either way" 
 
 test "a doubt of 103 m is too wide for green" {
   keys = "llklllkkkklkkkkbkkkhkhhkhhhjjjjjbjjjjhjjllghhhhhgrhkhkkhkkkkbkkkkhkhhhjgjhhjjjjbkkkkhkhhhjjjjbs"
-  frame = screen_after(22, keys)
+  frame = view.current_page(game_after(22, keys))
   expect frame.text().contains("stake on Raven Col")
   expect_difference(frame, :wind, "+114 ±49", :green)
   expect_difference(frame, :ibex, "+126 ±103", :yellow)
@@ -183,7 +171,7 @@ test "a doubt of 103 m is too wide for green" {
 
 test "there's no warning if every difference is within its doubt" {
   keys = "hhhhkkklkkkkkkkkbjjjjllllllkkkbkkkkkklklllljjjjhjjjrjbjkkkkklkllllljjjjjbjjjjhglklllllllkkkkkbs"
-  frame = screen_after(11, keys)
+  frame = view.current_page(game_after(11, keys))
   expect frame.text().contains("stake on Raven Col")
   expect_difference(frame, :wind, "+3 ±49", :yellow)
   expect_difference(frame, :ibex, "+87 ±184", :yellow)

@@ -1,154 +1,134 @@
 // Types at the game, and takes steps back as a player would.
 import random
-import extra/term_ui as ui
 import ./app { App, key_for, playing }
 import ./expedition { Expedition, is_same_survey, without_trail }
-import ./field_page { message_row, sidebar }
-import ./plan_page { rows }
-import ./view
+import ./field_page { message_row }
+import ./player { beside_map, escape, game_after, map_message, plan_rows, send }
 
-const escape = "\x1b"
 const taken_back = "You have taken a step back."
 const no_step = "There's no step to take back."
 const hour_turned = "You can't take that step back. The hour has turned, and you've seen its sky."
-
-// Returns the screen after these keys.
-fn App.send(edit self, keys: Str) -> Text {
-  var session = ui.Session.new((80, 24))
-  session.send_keys(keys)
-  session.render((edit provider) => with ui.View = edit provider { view.show(edit self) }).text()
-}
-
-fn game_after(seed: Int, keys: Str) -> App {
-  var game = App(seed)
-  _ = game.send(" {keys}")
-  game
-}
-
-fn beside_map(screen: Str, row: Int) -> Text {
-  screen.lines()[row].char_list()[sidebar..].map(char => "{char}").join("")
-}
 
 // The time and the place that the map shows on day 1, such as "06:00 Station".
 fn when_and_where(screen: Str) -> Text {
   "{beside_map(screen, 2).trim_prefix("Day 1 of 5, ")} {beside_map(screen, 4)}"
 }
 
-fn message(screen: Str) -> Text { screen.lines()[message_row].trim() }
-
 // Presses `u`, and expects that to change nothing but the message.
 fn expect_refusal(edit game: App, reason: Str) {
   before = copy game
-  map = game.send("")
-  screen = game.send("u")
-  expect message(screen).starts_with(reason)
+  map = send(edit game, "")
+  screen = send(edit game, "u")
+  expect map_message(screen).starts_with(reason)
   expect screen.lines()[..message_row] == map.lines()[..message_row]
   expect is_same_survey(game.trip, before.trip) and game.plan.stops == before.plan.stops
 }
 
 test "u takes back her last step, and then says that there's none" {
   var game = game_after(1, "")
-  start = game.send("")
-  expect when_and_where(game.send(each("l", "\x1b[C"))) == "06:10 Stream bank"
-  screen = game.send("u")
+  start = send(edit game, "")
+  expect when_and_where(send(edit game, each("l", "\x1b[C"))) == "06:10 Stream bank"
+  screen = send(edit game, "u")
   expect when_and_where(screen) == "06:00 Station" and screen.contains("4/5")
-  expect message(screen).starts_with(taken_back)
+  expect map_message(screen).starts_with(taken_back)
   expect screen.lines()[..message_row] == start.lines()[..message_row]
   expect_refusal(edit game, no_step)
 }
 
 test "only her last three steps are remembered" {
   var game = game_after(1, "")
-  expect game.send("llll").contains("06:40")
-  for time in ["06:30", "06:20", "06:10"] { expect game.send("u").contains(time) }
-  expect game.send("").contains("⌂S@")
+  expect send(edit game, "llll").contains("06:40")
+  for time in ["06:30", "06:20", "06:10"] { expect send(edit game, "u").contains(time) }
+  expect send(edit game, "").contains("⌂S@")
   expect_refusal(edit game, no_step)
-  expect game.send("l").contains("06:20")
-  expect game.send("u").contains("06:10")
+  expect send(edit game, "l").contains("06:20")
+  expect send(edit game, "u").contains("06:10")
 }
 
 test "a key that didn't move her isn't a step" {
   var game = game_after(1, "")
-  expect when_and_where(game.send("ljj")) == "06:30 Forest"
-  expect when_and_where(game.send("u")) == "06:10 Stream bank"
-  expect when_and_where(game.send("k")) == "06:25 Meadow"
+  expect when_and_where(send(edit game, "ljj")) == "06:30 Forest"
+  expect when_and_where(send(edit game, "u")) == "06:10 Stream bank"
+  expect when_and_where(send(edit game, "k")) == "06:25 Meadow"
 }
 
 test "pages in between make no difference, and neither u on them nor Alt-u takes a step back" {
   var game = game_after(1, "ll")
-  map = game.send("")
+  map = send(edit game, "")
   expect map.contains("06:20")
   for keys in ["nu", "su", "tu", "pu", "?u", "qu"] {
-    _ = game.send(keys)
-    expect game.send(escape) == map
+    _ = send(edit game, keys)
+    expect send(edit game, escape) == map
   }
 
-  expect game.send("{escape}u") == map
-  expect game.send("u").contains("06:10")
+  expect send(edit game, "{escape}u") == map
+  expect send(edit game, "u").contains("06:10")
 }
 
 test "on the other pages, u is like any key that has no use there" {
   opener = each("n", "s", "t", "p", "p1", "?", "q", "s\r", "s\rn")
   var game = game_after(1, "ll{opener}"), other = game_after(1, "ll{opener}")
-  expect game.send("u") == other.send("z") and is_same_survey(game.trip, other.trip)
+  expect send(edit game, "u") == send(edit other, "z") and is_same_survey(game.trip, other.trip)
 }
 
 test "her plan is kept, and its rows are worked out afresh" {
   var game = game_after(1, "lll")
-  expect rows(game.send("p0")) == ["Boil at Station Day 1 07:00 3/5 - - - -"]
-  _ = game.send(escape)
-  expect rows(game.send("up")) == ["Boil at Station Day 1 06:40 3/5 - - - -"]
+  expect plan_rows(send(edit game, "p0")) == ["Boil at Station Day 1 07:00 3/5 - - - -"]
+  _ = send(edit game, escape)
+  expect plan_rows(send(edit game, "up")) == ["Boil at Station Day 1 06:40 3/5 - - - -"]
 }
 
 test "a stop whose way she only saw on that step stays in the plan, and says why it's impossible" {
   var game = game_after(1000, "lllkkkk")
-  row = rows(game.send("p5"))
+  row = plan_rows(send(edit game, "p5"))
   expect row[0].starts_with("Boil at The Notch Day 1 ")
-  expect rows(game.send("pup")) == ["Boil at The Notch You know no way there."]
-  expect rows(game.send("pkp")) == row
+  expect plan_rows(send(edit game, "pup")) == ["Boil at The Notch You know no way there."]
+  expect plan_rows(send(edit game, "pkp")) == row
 }
 
 test "travel can't be taken back, and nor can the step before it" {
   var game = game_after(1, "l")
-  expect when_and_where(game.send("tj\r")) == "06:20 Station"
+  expect when_and_where(send(edit game, "tj\r")) == "06:20 Station"
   expect_refusal(edit game, no_step)
 }
 
 test "each range begins with no step to take back" {
   var game = game_after(1, "ls\ra")
   expect_refusal(edit game, no_step)
-  expect game.send("").contains("Range 2") and when_and_where(game.send("")) == "06:00 Station"
+  expect send(edit game, "").contains("Range 2")
+    and when_and_where(send(edit game, "")) == "06:00 Station"
 }
 
 test "only the steps since a stop of a plan, a boiling, a gathering or a rest can be taken back" {
   var game = game_after(1, each("llp0\r", "lpb\r", "lb", "hhg", "lr"))
   expect_refusal(edit game, no_step)
   before = copy game.trip
-  expect message(game.send("lu")).starts_with(taken_back) and is_same_survey(game.trip, before)
+  expect map_message(send(edit game, "lu")).starts_with(taken_back)
+    and is_same_survey(game.trip, before)
   expect_refusal(edit game, no_step)
 }
 
 test "a boiling or a gathering that's refused makes no difference, and nor does an empty plan" {
   var game = game_after(1, "bbbbl")
-  expect when_and_where(game.send(each("b", "g", "p\rp") + "u")) == "08:00 Station"
+  expect when_and_where(send(edit game, each("b", "g", "p\rp") + "u")) == "08:00 Station"
 }
 
 test "she can't walk into a storm and go back to the hour before it" {
   var game = game_after(88, "rrrrrlhlhl")
-  expect game.send("").contains("11:50") and game.trip.sky() is :rain
-  expect game.send("h").contains("12:00") and game.trip.sky() is :storm
+  expect send(edit game, "").contains("11:50") and game.trip.sky() is :rain
+  expect send(edit game, "h").contains("12:00") and game.trip.sky() is :storm
   expect_refusal(edit game, hour_turned)
 
   // The steps that she takes within the new hour can still be taken back.
-  expect game.send("lu").contains("12:00")
+  expect send(edit game, "lu").contains("12:00")
   expect_refusal(edit game, hour_turned)
 }
 
 test "a step into the night stays, and once her time is up the coach is waiting" {
   var game = game_after(1, "r".repeat(13) + "lhlhlh")
-  expect game.send("").contains("20:00")
+  expect send(edit game, "").contains("20:00")
   expect_refusal(edit game, hour_turned)
-  _ = game.send("r".repeat(61))
+  _ = send(edit game, "r".repeat(61))
   expect_refusal(edit game, "The mail coach is waiting.")
 }
 

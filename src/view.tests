@@ -1,49 +1,36 @@
-// A Session runs the view with no terminal.
-
-fn render(edit app: App, keys: Str, size: (Int, Int) = (80, 24)) -> Text {
-  var session = ui.Session.new(size)
-  session.send_keys(keys)
-  session.render((edit provider) => with ui.View = edit provider { show(edit app) }).text()
-}
-
-// Returns the text on the screen after these keys are typed in range 1, once the commission has
-// been read.
-pub fn screen_after(keys: Str) -> Text {
-  var app = App(1)
-  render(edit app, " {keys}")
-}
+import ./player { render, screen_after, send }
 
 test "the map starts at the Station, with the passes still to find" {
-  screen = screen_after("")
+  screen = screen_after(1, "")
   expect screen.contains("@S") and screen.contains("Day 1 of 5, 06:00")
   expect screen.count("not found") == 5
 }
 
 test "the arrows walk, and so do h, j, k and l" {
-  expect screen_after("\x1b[C").contains("⌂S@") and screen_after("\x1b[C").contains("06:10")
-  expect screen_after("\x1b[A\x1b[D\x1b[D\x1b[B") == screen_after("khhj")
+  expect screen_after(1, "\x1b[C").contains("⌂S@") and screen_after(1, "\x1b[C").contains("06:10")
+  expect screen_after(1, "\x1b[A\x1b[D\x1b[D\x1b[B") == screen_after(1, "khhj")
 }
 
 test "boiling burns a bundle and makes a camp" {
-  screen = screen_after("lb")
+  screen = screen_after(1, "lb")
   expect screen.contains("3/5") and screen.contains("@A") and screen.contains("The water boils at")
 }
 
 test "a refusal says why" {
-  expect screen_after("bbbbb").contains("You have no fuel.")
-  expect screen_after("g").contains("There's no dry wood here.")
-  expect screen_after("r".repeat(14) + "l").contains("It's too dark")
+  expect screen_after(1, "bbbbb").contains("You have no fuel.")
+  expect screen_after(1, "g").contains("There's no dry wood here.")
+  expect screen_after(1, "r".repeat(14) + "l").contains("It's too dark")
 }
 
 test "a small terminal asks for more room" {
   var app = App(1)
-  expect render(edit app, "", each((79, 24), (80, 23), (20, 2))).contains("to 80 by 24.")
+  expect render(edit app, "", each((79, 24), (80, 23), (20, 2))).text().contains("to 80 by 24.")
 }
 
 test "she can't burn fuel or stake behind the request for more room" {
   var app = App(1)
-  _ = render(edit app, " ")
-  expect render(edit app, "bbs\r", (60, 20)).contains("Enlarge the window")
+  _ = send(edit app, " ")
+  expect render(edit app, "bbs\r", (60, 20)).text().contains("Enlarge the window")
   expect app.trip.fuel == 4 and app.trip.staked is none
 }
 
@@ -60,32 +47,32 @@ test "a key counts just when she can see the game, however the window changes" (
   for (columns, rows, choice) in steps.first_items(30) {
     if watched.has_quit { break }
 
-    // The key comes straight after the resize, before anything is drawn.
+    // The key comes straight after the resize, before anything is drawn, so this keeps one Session.
     key = game_keys[choice % game_keys.size..][..1]
     session.resize((columns, rows))
     session.send_keys(key)
     frame = session.render((edit provider) => with ui.View = edit provider { show(edit app) })
     is_visible = not frame.text().contains("Enlarge the window")
     expect is_visible == (columns >= 80 and rows >= 24)
-    if is_visible { _ = render(edit watched, key) }
+    if is_visible { _ = send(edit watched, key) }
     expect current_page(app).text() == current_page(watched).text()
     expect app.trip.readings == watched.trip.readings and app.has_quit == watched.has_quit
   }
 }
 
 test "the notebook keeps each original beside its correction" {
-  expect screen_after("n").contains("The pages are blank.")
+  expect screen_after(1, "n").contains("The pages are blank.")
   first = "Day 1 06:00  Station     Clear     96.22 °C    1134 m     -74  1208 ±0"
-  expect screen_after("bn").contains(first)
-  later = screen_after("blbrrrrrbn")
+  expect screen_after(1, "bn").contains(first)
+  later = screen_after(1, "blbrrrrrbn")
   expect later.contains(first) and later.contains("3 readings, with 2 measures of the drift.")
-  expect screen_after("bnn") == screen_after("b")
+  expect screen_after(1, "bnn") == screen_after(1, "b")
 }
 
 test "a second boiling in the same hour isn't called a measure of the drift" {
-  expect screen_after("lbbn").contains("06:10") and screen_after("lbbn").contains("06:40")
-  expect not screen_after("lbb").contains("measure of the drift")
-  expect screen_after("lbbn").contains("2 readings, with 0 measures of the drift.")
+  expect screen_after(1, "lbbn").contains("06:10") and screen_after(1, "lbbn").contains("06:40")
+  expect not screen_after(1, "lbb").contains("measure of the drift")
+  expect screen_after(1, "lbbn").contains("2 readings, with 0 measures of the drift.")
 }
 
 test "each hour in which she boiled at the Station is one measure of the drift" {
@@ -96,75 +83,76 @@ test "each hour in which she boiled at the Station is one measure of the drift" 
     ("lbbrb", "3 readings, with 1 measure"),
   )
 
-  expect screen_after("{keys}n").contains("{summary} of the drift.")
+  expect screen_after(1, "{keys}n").contains("{summary} of the drift.")
 }
 
 test "travel walks back to a camp, as the arrows would" {
-  expect screen_after("lblltjj").contains("You would arrive at 07:20.")
-  expect screen_after("lblltjj\r") == screen_after("lbllhh")
-  expect screen_after("lblltjjt") == screen_after("lbll")
+  expect screen_after(1, "lblltjj").contains("You would arrive at 07:20.")
+  expect screen_after(1, "lblltjj\r") == screen_after(1, "lbllhh")
+  expect screen_after(1, "lblltjjt") == screen_after(1, "lbll")
 }
 
 test "the travel page doesn't forecast the storm that she would walk into" {
   var app = App(88)
-  screen = render(edit app, " rrrrrt")
+  screen = send(edit app, " rrrrrt")
   expect screen.contains("It's 11:00") and app.trip.sky() is :rain
   expect screen.lines().has(" You would arrive at 12:00.")
   expect not screen.lower_ascii().contains("storm")
-  expect render(edit app, "\r").contains("12:00") and app.trip.sky() is :storm
+  expect send(edit app, "\r").contains("12:00") and app.trip.sky() is :storm
 }
 
 test "nightfall stops a journey, and she can't start one in the dark" {
   late = "r".repeat(13) + "lllltj"
-  expect screen_after(late).contains("Night will stop you")
-  stopped = screen_after(late + "\r")
+  expect screen_after(1, late).contains("Night will stop you")
+  stopped = screen_after(1, late + "\r")
   expect stopped.contains("You stop short. Night has fallen") and stopped.contains("20:00")
-  expect screen_after(late + "\rt").contains("It's too dark")
+  expect screen_after(1, late + "\rt").contains("It's too dark")
 }
 
 test "on the last night, she isn't told to boil again in the morning" {
   last_night = "r".repeat(74)
-  expect screen_after(last_night).contains("Day 5 of 5, 20:00")
-  expect screen_after(last_night + "brb").contains("The mail coach is waiting.")
-  expect not screen_after(last_night).contains("night's drift")
+  expect screen_after(1, last_night).contains("Day 5 of 5, 20:00")
+  expect screen_after(1, last_night + "brb").contains("The mail coach is waiting.")
+  expect not screen_after(1, last_night).contains("night's drift")
 }
 
 test "staking ends the survey and shows the truth, but only at Enter" {
-  expect screen_after("s3").contains("You haven't boiled on Ibex Pass")
-  expect screen_after("sjj") == screen_after("s3") and screen_after("s3s") == screen_after("")
-  verdict = screen_after("s3\r")
+  expect screen_after(1, "s3").contains("You haven't boiled on Ibex Pass")
+  expect screen_after(1, "sjj") == screen_after(1, "s3")
+    and screen_after(1, "s3s") == screen_after(1, "")
+  verdict = screen_after(1, "s3\r")
   expect verdict.contains("True height") and verdict.count("your choice") == 1
-  expect screen_after("s3\rblgrs1\rnn") == verdict
-  expect screen_after("s3\ra").contains("Range 2") and screen_after("s3\ra").contains("4/5")
+  expect screen_after(1, "s3\rblgrs1\rnn") == verdict
+  expect screen_after(1, "s3\ra").contains("Range 2") and screen_after(1, "s3\ra").contains("4/5")
 }
 
 test "the game opens on the commission, and the key that closes it does nothing else" {
   var app = App(1)
-  letter = render(edit app, "")
-  expect letter.contains("±0.02 °C") and screen_after("?") == letter
-  expect render(edit app, "b") == screen_after("")
+  letter = send(edit app, "")
+  expect letter.contains("±0.02 °C") and screen_after(1, "?") == letter
+  expect send(edit app, "b") == screen_after(1, "")
 }
 
 test "the map's keys and the commission mention the plan, and still fit" {
-  expect screen_after("").lines().last()
+  expect screen_after(1, "").lines().last()
     == " b boil  g gather  r rest  t travel  p plan  n notebook  s stake  ? help  q quit"
-  letter = screen_after("?").lines()
+  letter = screen_after(1, "?").lines()
   expect letter[21].trim() == "p  plan your next boilings, and see the doubts that they would leave"
   expect letter[23].starts_with(" Press any key.")
 }
 
 test "the map and the commission mention u, and still fit" {
-  map = screen_after("").lines()
+  map = screen_after(1, "").lines()
   expect map[15].ends_with("u  takes a step back") and map[19].ends_with("⌂S the Station")
   expect map[20].starts_with(" The Station's height is known")
-  letter = screen_after("?").lines()
+  letter = screen_after(1, "?").lines()
   expect letter[22].trim() == "u  take back a step, or up to three, until the hour turns"
 }
 
 test "quitting a survey asks first" {
   var app = App(1)
-  expect render(edit app, " q").contains("Abandon the survey?") and not app.has_quit
-  expect render(edit app, "n") == screen_after("") and not app.has_quit
-  _ = render(edit app, "qy")
+  expect send(edit app, " q").contains("Abandon the survey?") and not app.has_quit
+  expect send(edit app, "n") == screen_after(1, "") and not app.has_quit
+  _ = send(edit app, "qy")
   expect app.has_quit
 }

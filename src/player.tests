@@ -1,0 +1,57 @@
+// How tests type keys and read the screen. Use these, and add any other that two files need here.
+//
+// To start from a survey that no keys would quickly reach, pass one to `playing`, in app.tests.
+// surveyors.tests plays whole surveys, and expedition.tests has the helpers that alter one.
+import extra/term_ui as ui
+import extra/tui { Frame }
+import ./app { App }
+import ./field_page { message_row, sidebar }
+import ./view
+
+pub const escape = "\x1b"
+pub const backspace = "\x7f"
+
+// In range 1000, this boils once on each pass. It leaves her on Raven Col at 20:40 on day 2, with 2
+// bundles.
+pub const tour =
+  "lllkkkkkkkkkbjjjjhhhhhkkkkbkkjjjjjjjjjlghhhhhhkrkkkkkkbkkkkhhhhhhjjjjbjjjhgjjjjlghhhhhkkkkkkkkb"
+
+// Types these keys on a terminal of this size, and returns the screen with its colors.
+pub fn render(edit game: App, keys: Str, size: (Int, Int) = (80, 24)) -> Frame {
+  var session = ui.Session.new(size)
+  session.send_keys(keys)
+  session.render((edit provider) => with ui.View = edit provider { view.show(edit game) })
+}
+
+// The same, for the text alone. Most tests want this one.
+pub fn send(edit game: App, keys: Str) -> Text { render(edit game, keys).text() }
+
+// A new game in this range, once Space has closed the commission and these keys have been typed.
+pub fn game_after(seed: Int, keys: Str) -> App {
+  var game = App(seed)
+  _ = send(edit game, " {keys}")
+  game
+}
+
+// What that game shows.
+pub fn screen_after(seed: Int, keys: Str) -> Text {
+  var game = App(seed)
+  send(edit game, " {keys}")
+}
+
+// Turns each run of spaces and line breaks into one space.
+pub fn words_of(text: Str) -> Text { text.words().map(word => Text(word)).join(" ") }
+
+pub fn map_message(screen: Str) -> Text { words_of(screen.lines()[message_row..23].join(" ")) }
+
+pub fn beside_map(screen: Str, row: Int) -> Text {
+  screen.lines()[row].char_list()[sidebar..].map(char => "{char}").join("")
+}
+
+// The plan page's row for each stop.
+pub fn plan_rows(screen: Str) -> List<Text> {
+  screen.lines()[7..15].map(line => words_of(line)).filter(line => not line.is_empty())
+}
+
+// Why the plan page didn't add a stop, or "".
+pub fn plan_message(screen: Str) -> Text { screen.lines()[19].trim() }
