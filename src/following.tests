@@ -2,13 +2,13 @@
 // have to leave the same survey, and give the figures that the page showed beforehand.
 import random
 import extra/tui { Key }
-import ./app { App, key_for, playing }
+import ./app { App, playing }
 import ./calendar { clock_text, day_of }
 import ./expedition { Expedition, is_same_survey, with_all_seen }
 import ./grid { Direction }
 import ./land { Pass }
 import ./narration
-import ./player { plan_rows }
+import ./player { plan_rows, play }
 import ./routes { Routes }
 import ./standings
 import ./surveyors
@@ -35,13 +35,9 @@ table arrow(direction: Direction) -> Key {
   :west  => :left
 }
 
-fn App.play(edit self, keys: Str) {
-  for char in keys.chars { @press(key_for(char)) }
-}
-
 // Returns false if that took her through the last night.
 fn App.await_daylight(edit self) -> Bool {
-  if calendar.is_dark(@trip.time) { @play("r") }
+  if calendar.is_dark(@trip.time) { play(edit self, "r") }
   not @trip.is_over()
 }
 
@@ -74,7 +70,7 @@ fn App.do_by_hand(edit self, wish: Wish) -> Int? {
 // Each row's figures, from its day onward, with `choice` chosen.
 fn promised(game: App, choice: Pass) -> List<Text> {
   var browsing = copy game
-  browsing.play("phhhh" + "l".repeat(Int(choice)))
+  play(edit browsing, "phhhh" + "l".repeat(Int(choice)))
   plan_rows(view.current_page(browsing).text()).map(row => Text(row.cut_text("Day ").1 else ""))
 }
 
@@ -92,13 +88,13 @@ fn seen_count(trip: Expedition) -> Int { grid.places.count(place => trip.has_see
 // Plans each wish that the page takes, and then follows the plan to its end.
 fn expect_plan_comes_true(start: Expedition, wishes: [Wish], choice: Pass) {
   var game = playing(start), planned = List<Wish>()
-  game.play("p")
+  play(edit game, "p")
   for wish in wishes {
     game.press(:char(wish.key))
     if game.plan.stops.size > planned.size { planned.push(wish) }
   }
 
-  game.play("p")
+  play(edit game, "p")
   expect is_same_survey(game.trip, start)
   at_first = promised(game, choice)
   for at, wish in planned {
@@ -106,7 +102,7 @@ fn expect_plan_comes_true(start: Expedition, wishes: [Wish], choice: Pass) {
     if seen_count(game.trip) == seen_count(start) { expect row == at_first[at] }
 
     var by_hand = playing(game.trip)
-    game.play("p\r")
+    play(edit game, "p\r")
     began = by_hand.do_by_hand(wish) else {
       // New ground has changed where she fetched wood, and left too little time for this stop.
       expect row == "" and seen_count(game.trip) > seen_count(start)
@@ -123,7 +119,7 @@ fn expect_plan_comes_true(start: Expedition, wishes: [Wish], choice: Pass) {
 // With nothing left to see, the page takes just the stops that she could make by hand.
 fn expect_no_other_refusal(start: Expedition, wishes: [Wish]) {
   var game = playing(start), by_hand = playing(start), count = 0
-  game.play("p")
+  play(edit game, "p")
   for wish in wishes {
     var tried = copy by_hand
     is_camp_to_come =
@@ -140,7 +136,7 @@ fn expect_no_other_refusal(start: Expedition, wishes: [Wish]) {
 
 fn after(start: Expedition, keys: Str) -> Expedition {
   var game = playing(start)
-  game.play(keys)
+  play(edit game, keys)
   game.trip
 }
 

@@ -1,10 +1,9 @@
 // Presses the same keys in games that have had the same weather so far, and differ from the next
 // hour on. Until she stakes, she has to see the same in all of them.
-import extra/tui { Key }
-import ./app { App, Move, key_for, playing, with_trip }
+import ./app { App, playing, with_trip }
 import ./expedition { Expedition, moved_to, with_future }
 import ./land { Pass }
-import ./player { render }
+import ./player { Move, escape, play_watching, render }
 import ./surveyors
 import ./thermometer { Pressure }
 import ./travel
@@ -25,35 +24,29 @@ data Games { real: App, twins: List<App> }
 
 fn Games.new(real: App) -> Games { Games { real, twins: List.filled(futures.size, real) } }
 
-fn Games.press(edit self, key: Key) {
-  shown = @real.trip.time / 60
-  @real.press(key)
-
-  // Otherwise a screen that she has already seen would become a forecast.
-  expect @real.trip.time / 60 >= shown
-
-  screen = render(edit @real, "").runs()
-  for at, (sky, pressure) in futures {
-    edit twin = @twins[at]
-    twin = with_trip(twin, with_future(twin.trip, @real.trip, sky, pressure))
-    twin.press(key)
-    expect render(edit twin, "").runs() == screen
-  }
-}
-
 fn Games.play(edit self, keys: Str) {
-  for char in keys.chars { @press(key_for(char)) }
+  play_watching(edit @real, keys, (before, key, real) => {
+    // Otherwise a screen that she has already seen would become a forecast.
+    expect real.trip.time / 60 >= before.trip.time / 60
+
+    var shown = copy real
+    screen = render(edit shown, "").runs()
+    for at, (sky, pressure) in futures {
+      edit twin = @twins[at]
+      twin = with_trip(twin, with_future(twin.trip, real.trip, sky, pressure))
+      twin.press(key)
+      expect render(edit twin, "").runs() == screen
+    }
+  })
 }
 
 // Opens each page and closes it again, and looks at each way that she could travel.
 fn Games.browse(edit self) {
   for opener in "tpns?q".chars {
-    @press(:char(opener))
-    if @real.page is :travel(_) {
-      for _ in 1..travel.destinations(@real.trip).size { @press(:down) }
-    }
+    @play("{opener}")
+    if @real.page is :travel(_) { @play("j".repeat(travel.destinations(@real.trip).size - 1)) }
 
-    @press(:escape)
+    @play(escape)
   }
 }
 

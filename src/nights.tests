@@ -1,11 +1,11 @@
 // Checks what she's told at night, and once the survey has ended.
 import ./advice { has_time_after_rest }
-import ./app { App, key_for, playing }
+import ./app { App, playing }
 import ./calendar
 import ./expedition { Expedition, moved_to }
 import ./grid { Place }
 import ./narration
-import ./player { map_message, screen_after }
+import ./player { map_message, play_watching, screen_after }
 import ./view
 
 const warning = "Sleeping (r) now ends the survey."
@@ -151,11 +151,7 @@ fn expect_sound_advice(game: App) {
 
 fn run_errands(take game: App, errands: [Errand]) {
   for errand in errands {
-    for char in errand.keys.chars {
-      game.press(key_for(char))
-      expect_sound_advice(game)
-    }
-
+    play_watching(edit game, errand.keys, (_, _, after) => expect_sound_advice(after))
     game.press(:escape)
   }
 }

@@ -3,7 +3,7 @@
 // To start from a survey that no keys would quickly reach, pass one to `playing`, in app.tests.
 // surveyors.tests plays whole surveys, and expedition.tests has the helpers that alter one.
 import extra/term_ui as ui
-import extra/tui { Frame }
+import extra/tui { Frame, Key }
 import ./app { App }
 import ./field_page { message_row, sidebar }
 import ./view
@@ -15,6 +15,29 @@ pub const backspace = "\x7f"
 // bundles.
 pub const tour =
   "lllkkkkkkkkkbjjjjhhhhhkkkkbkkjjjjjjjjjlghhhhhhkrkkkkkkbkkkkhhhhhhjjjjbjjjhgjjjjlghhhhhkkkkkkkkb"
+
+// What a generated game is made of.
+pub table Move | keys: Str {
+  north        | "kkkk"
+  east         | "lll"
+  south        | "jj"
+  west         | "hhh"
+  slip         | "ku"
+  take_back    | "uu"
+  boil         | "b"
+  gather       | "g"
+  rest         | "r"
+  idle         | "rrrrrrrrrrrrrrr"
+  fetch_wood   | "t\rg"
+  revisit      | "tjj\rb"
+  browse       | "nkkjn"
+  plan_ahead   | "pgbr0A1l\x7fp"
+  follow_plan  | "pb\r"
+  waver        | "s2js"
+  read_help    | "? "
+  stake        | "sj\rnn"
+  next_range   | "a"
+}
 
 // Types these keys on a terminal of this size, and returns the screen with its colors.
 pub fn render(edit game: App, keys: Str, size: (Int, Int) = (80, 24)) -> Frame {
@@ -37,6 +60,27 @@ pub fn game_after(seed: Int, keys: Str) -> App {
 pub fn screen_after(seed: Int, keys: Str) -> Text {
   var game = App(seed)
   send(edit game, " {keys}")
+}
+
+// Presses each key with no terminal, and draws nothing. That's quicker, for tests of long games.
+pub fn play(edit game: App, keys: Str) {
+  for char in keys.chars { game.press(key_for(char)) }
+}
+
+// The same, but it shows `watch` the game before each key, the key, and the game after it.
+pub fn play_watching(edit game: App, keys: Str, watch: fn(App, Key, App)) {
+  for char in keys.chars {
+    before = copy game
+    game.press(key_for(char))
+    watch(before, key_for(char), game)
+  }
+}
+
+table key_for(char: Char) -> Key {
+  '\r'   => :enter
+  '\x1b' => :escape
+  '\x7f' => :backspace
+  else   => :char(char)
 }
 
 // Turns each run of spaces and line breaks into one space.

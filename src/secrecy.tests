@@ -2,31 +2,28 @@
 // agree. Until she stakes, she has to see the same in both, down to the messages and the colors.
 import random { Rng }
 import extra/tui { Run }
-import ./app { key_for, playing }
+import ./app { playing }
 import ./expedition { Expedition, moved_to, truth_of, twin_of, with_unseen }
 import ./land { Ground, Pass }
+import ./player { play_watching }
 import ./surveyors
 import ./view
 
 // `screens` has the first screen, and then the one after each key.
-data Play { screens: List<List<List<Run>>>, ending: Expedition }
+data Recording { screens: List<List<List<Run>>>, ending: Expedition }
 
-fn play(start: Expedition, keys: Str) -> Play {
+fn record(start: Expedition, keys: Str) -> Recording {
   var game = playing(start)
   var screens: List<List<List<Run>>> = [view.current_page(game).runs()]
-  for char in keys.chars {
-    game.press(key_for(char))
-    screens.push(view.current_page(game).runs())
-  }
-
-  Play { screens, ending: game.trip }
+  play_watching(edit game, keys, (_, _, after) => screens.push(view.current_page(after).runs()))
+  Recording { screens, ending: game.trip }
 }
 
 // Returns whether the two ranges had different answers.
 fn expect_no_leak(start: Expedition, keys: Str, edit rng: Rng) -> Bool {
-  real = play(start, keys)
+  real = record(start, keys)
   twin = twin_of(start, real.ending.readings, edit rng)
-  other = play(twin, keys)
+  other = record(twin, keys)
   expect real.ending.staked is none and other.ending.readings == real.ending.readings
   expect every at in 0..real.screens.size { other.screens[at] == real.screens[at] }
   truth_of(twin).lowest != truth_of(start).lowest
@@ -82,11 +79,11 @@ test "the plan page tells her nothing of ground that she hasn't seen" {
   set_time_limit(120s)
   seed = each(1..6)
   walk = each("", "bkkkkb", "bbbkkkkkhhhkkkkk", "lllkkkkkkkkkbjjjjhhhhhkkkkb")
-  start = play(Expedition(seed), walk).ending
+  start = record(Expedition(seed), walk).ending
 
   // The first screen is the map, which isn't the plan's doing.
-  screens = play(start, planning).screens
+  screens = record(start, planning).screens
   for ground in [Ground.stream, :forest, :crag] {
-    expect play(with_unseen(start, ground), planning).screens[1..] == screens[1..]
+    expect record(with_unseen(start, ground), planning).screens[1..] == screens[1..]
   }
 }

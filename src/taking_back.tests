@@ -1,9 +1,9 @@
 // Types at the game, and takes steps back as a player would.
 import random
-import ./app { App, key_for, playing }
+import ./app { App, playing }
 import ./expedition { Expedition, is_same_survey, without_trail }
 import ./field_page { message_row }
-import ./player { beside_map, escape, game_after, map_message, plan_rows, send }
+import ./player { beside_map, escape, game_after, map_message, plan_rows, play, send }
 
 const taken_back = "You have taken a step back."
 const no_step = "There's no step to take back."
@@ -142,8 +142,7 @@ fn expect_same_as_model(seed: Int, choices: [u8]) -> Int {
   for choice in choices {
     keys = errands[choice % errands.size]
     before = copy game.trip
-    for char in keys.chars { game.press(key_for(char)) }
-    game.press(:escape)
+    play(edit game, keys + escape)
     if keys == "u" {
       if earlier.last() is some(last) and last.time / 60 == before.time / 60 {
         expect is_same_survey(without_trail(game.trip), without_trail(last))
