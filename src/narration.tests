@@ -1,3 +1,5 @@
+import ./player { map_message, screen_after }
+
 test "camps are lettered in the order that she made them" {
   var trip = Expedition(1)
   _ = trip.boil()
@@ -26,4 +28,19 @@ test "a boiling says what it has taught her" {
   second = trip.boil()
   expect first.raw_height() == 996 and second.raw_height() == 972
   expect boiling(trip, second).contains("That's 24 m lower than 5 h 30 min ago.")
+}
+
+test "a boiling at the Station says which way the kettle is off" {
+  expect map_message(screen_after(6, "b"))
+    == "The water boils at 96.20 °C ±0.02, which reads as 1140 m. The Station stands at 1073 m, so in this weather the kettle reads 67 m too high."
+}
+
+test "a second boiling within the hour says how it differs, and only checks the thermometer" {
+  (seed, keys, change) = each(
+    (8, "lbb", "That's 3 m higher than 30 min ago."),
+    (1, "hbb", "That's the same as 30 min ago."),
+  )
+
+  expect map_message(screen_after(seed, keys))
+    .ends_with("{change} The weather holds within the hour, so this only checks the thermometer.")
 }

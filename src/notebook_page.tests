@@ -1,4 +1,4 @@
-import ./player { words_of }
+import ./player { game_after, render, words_of }
 import ./surveyors
 
 test "each reading is shown as she took it, beside the notebook's correction" {
@@ -28,4 +28,29 @@ test "the chart shows the drift, shaded with its doubt from the chosen reading" 
   curve = Curve { metres: hours.map(hour => notebook.drift(hour).metres), color: :cyan }
   doubts = hours.map(hour => notebook.drift_between(trip.readings[selected].time / 60, hour).doubt)
   expect draw(trip, selected).runs()[2..2 + chart.height] == chart.draw([curve], doubts).runs()
+}
+
+// The numbers of the readings that the table shows, and of those that it shows as chosen.
+fn listed(frame: Frame) -> (List<Int>, List<Int>) {
+  var shown = List<Int>(), chosen = List<Int>()
+  for row in table_row + 1..page.rows - 2 {
+    number = frame.text().lines()[row].words().first()?.to_int() else continue
+    shown.push(number)
+    if frame.runs()[row].any(run => run.style == page.selection) { chosen.push(number) }
+  }
+
+  (shown, chosen)
+}
+
+test "a notebook that's longer than its page scrolls to keep the chosen reading in view" {
+  var game = game_after(1, "bbbb" + "t\rgb".repeat(5))
+  newest = render(edit game, "n")
+  expect listed(newest) == ([2, 3, 4, 5, 6, 7, 8, 9], [9])
+  expect render(edit game, "j").runs() == newest.runs()
+  expect listed(render(edit game, "kkk")) == ([2, 3, 4, 5, 6, 7, 8, 9], [6])
+  expect listed(render(edit game, "k")) == ([1, 2, 3, 4, 5, 6, 7, 8], [5])
+
+  oldest = render(edit game, "kkkk")
+  expect listed(oldest) == ([1, 2, 3, 4, 5, 6, 7, 8], [1])
+  expect render(edit game, "k").runs() == oldest.runs()
 }

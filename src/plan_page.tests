@@ -1,6 +1,8 @@
 // Types at the game, and reads the plan page as a player would.
 import ./app { App }
-import ./player { backspace, escape, game_after, plan_message, plan_rows, send, tour, words_of }
+import ./player {
+  backspace, escape, game_after, plan_message, plan_rows, screen_after, send, tour, words_of,
+}
 
 const ctrl_h = "\x08"
 const left = "\x1b[D"
@@ -122,6 +124,22 @@ test "with no readings every doubt is a dash, and Alt-Enter only closes the page
   map = send(edit game, "{escape}\r")
   expect map.contains("Day 1 of 5, 06:00") and map.contains("4/5")
   expect send(edit game, "p") == screen
+}
+
+test "a stop's place that has no name is given from where she stands" {
+  (keys, row) = each(
+    ("hhhpg", "Deadwood 1E Day 1 07:05 5/5 - - - -"),
+    ("hhpg", "Deadwood here Day 1 06:30 5/5 - - - -"),
+    ("lpb", "Boil here Day 1 06:10 3/5 - - - -"),
+  )
+
+  expect plan_rows(screen_after(1, keys)) == [row]
+}
+
+test "if she knows the way to no deadwood, she can't plan to fetch any" {
+  screen = screen_after(6, "tpg")
+  expect plan_message(screen) == "Not added. You know the way to no more deadwood."
+  expect plan_rows(screen) == no_stops
 }
 
 test "a letter needs a camp, eight stops fill a plan, and x empties it" {

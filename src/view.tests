@@ -1,4 +1,4 @@
-import ./player { render, screen_after, send }
+import ./player { beside_map, game_after, map_message, render, screen_after, send, words_of }
 
 test "the map starts at the Station, with the passes still to find" {
   screen = screen_after(1, "")
@@ -20,6 +20,40 @@ test "a refusal says why" {
   expect screen_after(1, "bbbbb").contains("You have no fuel.")
   expect screen_after(1, "g").contains("There's no dry wood here.")
   expect screen_after(1, "r".repeat(14) + "l").contains("It's too dark")
+}
+
+test "a step onto crags or off the map says why it's refused, and takes no time" {
+  (keys, reason, time) = each(
+    ("hkk", "The crags are too steep to climb.", "06:20"),
+    ("ljj", "Your commission ends at the edge of the map.", "06:30"),
+  )
+
+  screen = screen_after(1, keys)
+  expect map_message(screen) == reason and screen.contains("Day 1 of 5, {time}")
+}
+
+test "with a full pack, she's told of deadwood but can't gather it" {
+  var game = game_after(1, "hhg")
+  arrived = send(edit game, "t\r")
+  expect map_message(arrived) == "There's a bundle of deadwood here (g)."
+  refused = send(edit game, "g")
+  expect map_message(refused) == "Your pack can't hold another bundle."
+  for screen in [arrived, refused] {
+    expect screen.contains("Day 1 of 5, 07:50") and screen.contains("5/5")
+  }
+}
+
+test "a pass is listed as sighted once she sees it, and with its height once she boils there" {
+  var game = game_after(1, "")
+  sighted = send(edit game, "lllkkkk")
+  expect words_of(beside_map(sighted, 10)) == "3 Ibex Pass sighted"
+  expect sighted.count("not found") == 4
+
+  on_top = send(edit game, "khkkkk")
+  expect on_top.contains("Day 1 of 5, 09:25")
+  expect map_message(on_top)
+    == "You stand on Ibex Pass. No eye could say how high it is, but a kettle can (b)."
+  expect words_of(beside_map(send(edit game, "b"), 10)) == "3 Ibex Pass 2325 ±230"
 }
 
 test "a small terminal asks for more room" {
@@ -90,6 +124,12 @@ test "travel walks back to a camp, as the arrows would" {
   expect screen_after(1, "lblltjj").contains("You would arrive at 07:20.")
   expect screen_after(1, "lblltjj\r") == screen_after(1, "lbllhh")
   expect screen_after(1, "lblltjjt") == screen_after(1, "lbll")
+}
+
+test "with nowhere to go, t leaves her on the map" {
+  screen = screen_after(6, "t")
+  expect screen.contains("Day 1 of 5, 06:00")
+  expect map_message(screen) == "You know the way to nowhere else yet. Walk with the arrow keys."
 }
 
 test "the travel page doesn't forecast the storm that she would walk into" {
