@@ -2,6 +2,7 @@
 import extra/tui { Key }
 import ./expedition { Expedition }
 import ./grid { Direction }
+import ./key_rules
 import ./land { Pass }
 import ./narration { surroundings }
 import ./plan { Obstacle, Plan, Stop }
@@ -51,99 +52,15 @@ table direction_of(key: Key) -> Direction? {
 }
 
 pub fn App.press(edit self, key: Key) {
-  // After the verdict, `a` starts the next range, and no other key changes the survey.
-  claim if old @trip.staked is not none {
-    if old @page is :field and key is :char('a') {
-      @trip.is_start_of(old @trip.seed +% 1) and @plan.stops.is_empty()
-    } else {
-      identical(@trip, old @trip)
-    }
-  }
-
-  // Before it, Enter on the plan page makes the first stop, if that has a row of figures. So it
-  // takes one reading at most, and uses or gains one bundle at most.
-  claim if old @trip.staked is none and old @page is :plan(_, _) and key is :enter {
-    if (old @plan).schedule(old @trip).legs.first() is some(leg) {
-      @page is :field
-        and @plan.stops == (old @plan).stops[1..]
-        and leg.stop == (old @plan).stops[0]
-        and @trip.place == leg.place
-        and @trip.time == leg.ends
-        and @trip.fuel == leg.fuel
-        and if leg.stop is :boil_at(_) | :boil {
-          @trip.fuel == old @trip.fuel - 1
-            and @trip.readings.size == old @trip.readings.size + 1
-            and @trip.readings.last() is some(entry)
-            and entry.place == leg.place
-            and entry.time == leg.begins
-        } else {
-          @trip.fuel == old @trip.fuel + if leg.stop is :gather { 1 } else { 0 }
-            and @trip.readings == old @trip.readings
-        }
-    } else {
-      identical(self, old self)
-    }
-  }
-
-  // Apart from that, `b` on the map boils once if she can, and no other key takes a reading or any
-  // fuel.
-  claim if old @trip.staked is none and not (old @page is :plan(_, _) and key is :enter) {
-    if old @page is :field
-        and key is :char('b')
-        and old @trip.fuel > 0
-        and not old @trip.is_over() {
-      @trip.fuel == old @trip.fuel - 1
-        and @trip.readings.size == old @trip.readings.size + 1
-        and @trip.readings.last() is some(entry)
-        and entry.place == old @trip.place
-        and entry.time == old @trip.time
-    } else {
-      @trip.fuel >= old @trip.fuel and @trip.readings == old @trip.readings
-    }
-  }
-
-  // Only `g` on the map or Enter on the plan page adds fuel, and no more than one bundle.
-  claim if old @trip.staked is none and @trip.fuel > old @trip.fuel {
-    ((old @page is :field and key is :char('g')) or (old @page is :plan(_, _) and key is :enter))
-      and @trip.fuel == old @trip.fuel + 1
-  }
-
-  // Enter stakes on the pass that's chosen, and no other key stakes.
-  claim if old @trip.staked is none {
-    if old @page is :stake(choice) and key is :enter {
-      @trip.staked == choice
-    } else {
-      @trip.staked is none
-    }
-  }
-
-  // Planning is free: opening the plan page, and any key on it but Enter, leaves the survey alone.
-  claim if (old @page is :field and key is :char('p'))
-      or (old @page is :plan(_, _) and key is not :enter) {
-    identical(@trip, old @trip)
-  }
-
-  // `u` on the map takes back her last step if it can be, and only a walking key there adds one.
-  // No other key turns the clock back, and one that passes time leaves no step to take back.
-  claim if old @trip.staked is none {
-    if old @page is :field and key is :char('u') {
-      @page is :field
-        and identical(@plan, old @plan)
-        and if (old @trip).can_take_back() {
-          @trip.is_step_before(old @trip)
-        } else {
-          identical(@trip, old @trip)
-        }
-    } else if old @page is :field
-        and key is :up | :down | :left | :right | :char('h' | 'j' | 'k' | 'l') {
-      @trip.is_step_after(old @trip) or identical(@trip, old @trip)
-    } else {
-      @trip.has_no_step_since(old @trip)
-    }
-  }
-
-  // Following a plan never sleeps away the last of her time.
-  claim if old @page is :plan(_, _) and @trip.is_over() { @trip.time <= old @trip.time + 30 }
+  spec first_leg = (old @plan).schedule(old @trip).legs.first()
+  claim key_rules.verdict_is_final(old self, key, self)
+  claim key_rules.enter_makes_first_stop(old self, key, self, first_leg)
+  claim key_rules.only_b_boils(old self, key, self)
+  claim key_rules.only_gathering_adds_fuel(old self, key, self)
+  claim key_rules.only_enter_stakes(old self, key, self)
+  claim key_rules.planning_is_free(old self, key, self)
+  claim key_rules.plan_spares_last_night(old self, self)
+  claim key_rules.only_steps_are_taken_back(old self, key, self)
 
   // Esc closes any page, and does nothing else.
   claim if key is :escape { identical(self, App { ..old self, page: :field }) }
@@ -151,8 +68,7 @@ pub fn App.press(edit self, key: Key) {
   // No key finds anything out from a copy of the survey.
   claim Expedition.boil.calls.size <= 1
   claim before Expedition.boil(trip) {
-    (key is :char('b') and identical(trip, old @trip))
-      or (key is :enter and old @page is :plan(_, _))
+    (key is :char('b') and identical(trip, old @trip)) or key_rules.follows_plan(old self, key)
   }
 
   claim every Expedition.boil(_) returned entry { @trip.readings == old @trip.readings + [entry] }
