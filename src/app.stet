@@ -51,6 +51,12 @@ table direction_of(key: Key) -> Direction? {
   else                 => none
 }
 
+// The passes are numbered from 1, from west to east.
+fn pass_of(key: Key) -> Pass? {
+  :char(digit) = key else return none
+  Pass.all.get(Int(digit) - Int('1'))
+}
+
 pub fn App.press(edit self, key: Key) {
   spec first_leg = (old @plan).schedule(old @trip).legs.first()
   claim key_rules.verdict_is_final(old self, key, self)
@@ -98,8 +104,7 @@ fn App.press_in_stake(edit self, key: Key, choice: Pass) {
       @page = :field
       @trip.stake(choice) catch _ { panic("this page only opens before she has staked") }
     }
-    :char(digit) if digit is '1'..='5' => @page = :stake(Pass.all[Int(digit) - Int('1')])
-    else => @page = :stake(Pass.all[moved(Int(choice), key, Pass.all.size)])
+    else => @page = :stake(pass_of(key) else Pass.all[moved(Int(choice), key, Pass.all.size)])
   }
 }
 
@@ -157,11 +162,10 @@ fn App.make_first_stop(edit self) {
 fn stop_for(trip: Expedition, key: Key) -> Stop? {
   match key {
     :char('0') => :boil_at(trip.land.station)
-    :char(digit) if digit is '1'..='5' => :boil_at(trip.land.passes[Int(digit) - Int('1')])
     :char('b') => :boil
     :char('g') => :gather
     :char('r') => :rest
-    else => none
+    else => :boil_at(trip.land.place_of(try pass_of(key)))
   }
 }
 
@@ -223,11 +227,6 @@ fn moved(selected: Size, key: Key, count: Size) -> Size {
 }
 
 fn App.press_in_field(edit self, key: Key) {
-  if direction_of(key) is some(direction) {
-    @trip.step(direction)
-    @message = surroundings(@trip)
-  }
-
   match key {
     :char('u') => @take_back()
     :char('b') => @boil()
@@ -239,8 +238,13 @@ fn App.press_in_field(edit self, key: Key) {
     :char('s') => @page = :stake(first_choice(@trip))
     :char('?') => @page = :help
     :char('q') => @page = :quitting
-    else => {}
+    else => if direction_of(key) is some(direction) { @step(direction) }
   }
+}
+
+fn App.step(edit self, direction: Direction) {
+  @trip.step(direction)
+  @message = surroundings(@trip)
 }
 
 fn App.take_back(edit self) {
