@@ -133,10 +133,7 @@ fn App.change_plan(edit self, key: Key) -> Obstacle? {
   match key {
     :backspace => @plan.remove_last()
     :char('x') => @plan = Plan()
-    :char(letter) if letter is 'A'..='Z' => {
-      @plan.add_camp(@trip, Int(letter) - Int('A')) catch obstacle { return obstacle }
-    }
-    else => @plan.add(@trip, try stop_for(@trip, key)) catch obstacle { return obstacle }
+    else => @plan.add(@trip, try stop_for(key)) catch obstacle { return obstacle }
   }
 
   none
@@ -158,14 +155,15 @@ fn App.make_first_stop(edit self) {
   }
 }
 
-// The stop that this key adds to a plan, if it's one of those that do and not a camp's letter.
-fn stop_for(trip: Expedition, key: Key) -> Stop? {
+// The stop that this key adds to a plan, if any.
+fn stop_for(key: Key) -> Stop? {
   match key {
-    :char('0') => :boil_at(trip.land.station)
+    :char('0') => :boil_at(:station)
+    :char(letter) if letter is 'A'..='Z' => :boil_at(:camp(letter))
     :char('b') => :boil
     :char('g') => :gather
     :char('r') => :rest
-    else => :boil_at(trip.land.place_of(try pass_of(key)))
+    else => :boil_at(:pass(try pass_of(key)))
   }
 }
 

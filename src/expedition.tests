@@ -10,6 +10,13 @@ fn at(place: Place) -> Expedition { moved_to(Expedition(1), place) }
 // Puts her somewhere else, in no time.
 pub fn moved_to(trip: Expedition, place: Place) -> Expedition { Expedition { ..trip, place } }
 
+// Gives her one more camp, in no time and for no fuel.
+pub fn with_camp(trip: Expedition, place: Place) -> Expedition {
+  var camping = moved_to(trip, place)
+  _ = camping.boil()
+  Expedition { ..trip, readings: camping.readings }
+}
+
 // With nothing left to see, no route can change.
 pub fn with_all_seen(trip: Expedition) -> Expedition {
   Expedition { ..trip, seen: [true; square_count] }

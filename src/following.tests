@@ -4,10 +4,10 @@ import random
 import extra/tui { Key }
 import ./app { App, playing }
 import ./calendar { clock_text, day_of }
+import ./camps { camps }
 import ./expedition { Expedition, is_same_survey, with_all_seen }
 import ./grid { Direction }
 import ./land { Pass }
-import ./narration
 import ./player { plan_rows, play }
 import ./routes { Routes }
 import ./standings
@@ -49,8 +49,8 @@ fn App.do_by_hand(edit self, wish: Wish) -> Int? {
   goal = match wish {
     :raven | :wind | :ibex | :monk | :notch => @trip.land.passes[Int(wish)]
     :station => @trip.land.station
-    :camp_a => try narration.camps(@trip).get(0)
-    :camp_b => try narration.camps(@trip).get(1)
+    :camp_a => try camps(@trip).get(0)
+    :camp_b => try camps(@trip).get(1)
     :gather => try ways.nearest(woods)
     :boil | :rest => @trip.place
   }
@@ -123,7 +123,7 @@ fn expect_no_other_refusal(start: Expedition, wishes: [Wish]) {
   for wish in wishes {
     var tried = copy by_hand
     is_camp_to_come =
-      wish is :camp_a | :camp_b and narration.camps(start).size <= Int(wish) - Int(Wish.camp_a)
+      wish is :camp_a | :camp_b and camps(start).size <= Int(wish) - Int(Wish.camp_a)
     if count < 8 and not is_camp_to_come and tried.do_by_hand(wish) is not none {
       by_hand = tried
       count += 1

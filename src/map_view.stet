@@ -2,10 +2,10 @@
 // she can see, and never the true heights.
 import extra/tui { Color, Frame, Style }
 import ./calendar
+import ./camps { camp_letter, camps }
 import ./expedition { Expedition }
 import ./grid { Direction, Place, places }
 import ./land { Ground, Land }
-import ./narration { camp_letter, camps }
 import ./weather { Sky }
 
 pub const width = 2 * grid.columns

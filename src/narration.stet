@@ -1,25 +1,11 @@
 // The names of places, and the words that tell the player what has just happened.
 import ./calendar
+import ./camps { camp_letter, camps }
 import ./expedition { Expedition, Refusal }
 import ./grid { Place }
 import ./prospects { can_boil_again, can_boil_now, can_walk_again }
 import ./reading { Reading }
 import ./thermometer { stated_error }
-
-// The places where she has boiled, apart from the Station and the passes, oldest first.
-pub fn camps(trip: Expedition) -> List<Place> {
-  var found = List<Place>()
-  for entry in trip.readings {
-    if entry.place != trip.land.station and trip.land.pass_at(entry.place) is none {
-      found.push_unique(entry.place)
-    }
-  }
-
-  found
-}
-
-// A range has too little fuel for the letters to run out.
-pub fn camp_letter(number: Size) -> Char { Char(u8('A') + u8(number)) }
 
 pub fn place_name(trip: Expedition, place: Place) -> Text {
   proper_name(trip, place) else trip.land.ground(place).title

@@ -2,17 +2,28 @@
 // from the map and the clock. Trying a stop on a copy of the survey would see weather that hasn't
 // come.
 import ./calendar { Minute }
+import ./camps { camp_with_letter }
 import ./expedition { Expedition, boiling_minutes, gathering_minutes, pack_size, resting_minutes }
 import ./grid { Direction, Place }
 import ./land { Land, Pass }
-import ./narration
 import ./notebook { Boiling }
 import ./routes { Routes }
 
 pub const max_stops = 8
 
+// A place as she names it. A letter may have no camp, which is for the plan to refuse in its turn.
+pub type Site = station | pass(Pass) | camp(Char)
+
+pub fn Site.place(self, trip: Expedition) -> Place? {
+  match self {
+    :station => trip.land.station
+    :pass(pass) => trip.land.place_of(pass)
+    :camp(letter) => camp_with_letter(trip, letter)
+  }
+}
+
 // Only `boil_at` names its place. The others depend on where the stop before leaves her.
-pub type Stop = boil_at(Place) | boil | gather | rest
+pub type Stop = boil_at(Site) | boil | gather | rest
 
 pub fn Stop.is_boiling(self) -> Bool { self is :boil_at(_) | :boil }
 
@@ -48,20 +59,11 @@ pub type Plan { pub readonly stops: List<Stop> = [] }
 pub fn Plan.new() -> Plan { Plan {} }
 
 pub fn Plan.add(edit self, trip: Expedition, stop: Stop) {
-  @need_room(trip)
-  _ = next_leg(trip, @schedule(trip).legs, stop)
-  @stops.push(stop)
-}
-
-// Adds a boiling at one of her camps, which are numbered from 0.
-pub fn Plan.add_camp(edit self, trip: Expedition, number: Int) {
-  @need_room(trip)
-  @add(trip, :boil_at(narration.camps(trip).get(number) else fail Obstacle.no_camp))
-}
-
-fn Plan.need_room(self, trip: Expedition) {
   if @stops.size == max_stops { fail Obstacle.plan_full }
-  if @schedule(trip).obstacle is not none { fail Obstacle.blocked }
+  schedule = @schedule(trip)
+  if schedule.obstacle is not none { fail Obstacle.blocked }
+  _ = next_leg(trip, schedule.legs, stop)
+  @stops.push(stop)
 }
 
 pub fn Plan.remove_last(edit self) { _ = @stops.pop() }
@@ -146,7 +148,7 @@ fn next_leg(trip: Expedition, earlier: [Leg], stop: Stop) -> Leg {
 fn way_to(trip: Expedition, earlier: [Leg], start: Place, stop: Stop) -> List<Direction> {
   ways = Routes.starting_at(trip, start)
   goal = match stop {
-    :boil_at(place) => place
+    :boil_at(site) => site.place(trip) else fail Obstacle.no_camp
     :gather => ways.nearest(deadwood_left(trip, earlier)) else fail Obstacle.no_deadwood
     :boil | :rest => start
   }

@@ -1,4 +1,4 @@
-import ./expedition { moved_to }
+import ./expedition { moved_to, with_camp }
 
 fn plan_of(trip: Expedition, stops: [Stop]) -> Plan {
   var plan = Plan()
@@ -21,7 +21,7 @@ fn after_resting(start: Expedition, rests: Int) -> Expedition {
 
 test "each stop starts where the one before leaves her, and takes other deadwood" {
   trip = Expedition(1)
-  stops: List<Stop> = [:gather, :boil_at(trip.land.station), :gather]
+  stops: List<Stop> = [:gather, :boil_at(:station), :gather]
   expect timetable(trip, stops) == ["1 06:30 5", "1 07:20 4", "1 08:30 5"]
   legs = plan_of(trip, stops).schedule(trip).legs
   expect legs[0].place != legs[2].place and legs[1].place == trip.land.station
@@ -35,9 +35,9 @@ test "deadwood on the spot is the nearest, even if she has boiled or rested ther
 test "a walk or a gathering waits for dawn, and a boiling or a rest doesn't" {
   dusk = after_resting(Expedition(1), 14)
   beside = dusk.place.toward(:east) else panic("the river runs east")
-  expect timetable(dusk, [:boil_at(beside)]) == ["2 06:10 3"]
+  expect timetable(with_camp(dusk, beside), [:boil_at(:camp('A'))]) == ["2 06:10 3"]
   expect timetable(moved_to(dusk, dusk.land.deadwood[0]), [:gather]) == ["2 06:00 5"]
-  expect timetable(dusk, [:boil_at(dusk.place), :boil, :rest, :boil])
+  expect timetable(dusk, [:boil_at(:station), :boil, :rest, :boil])
     == ["1 20:00 3", "1 20:30 2", "1 21:00 2", "2 06:00 1"]
 }
 
@@ -45,12 +45,13 @@ test "night stops a walk part of the way, but not one that ends at dusk" {
   trip = after_resting(Expedition(1), 13)
   (squares, expected) = each((3, "1 20:00 2"), (4, "2 06:10 2"))
   goal = Place { x: trip.place.x + squares, y: trip.place.y }
-  expect timetable(trip, [:boil, :boil_at(goal)])[1] == expected
+  expect timetable(with_camp(trip, goal), [:boil, :boil_at(:camp('A'))])[1] == expected
 }
 
 test "a stop that she couldn't make isn't added" {
   trip = Expedition(1)
-  expect plan_of(trip, [:boil_at(trip.land.passes[0])]) fails :no_way
+  expect plan_of(trip, [:boil_at(:camp('A'))]) fails :no_camp
+  expect plan_of(trip, [:boil_at(:pass(:raven))]) fails :no_way
   expect plan_of(trip, List.filled(5, Stop.boil)) fails :no_fuel
   expect plan_of(trip, [:gather, :gather]) fails :no_room
   expect plan_of(trip, List.filled(8, Stop.rest)) succeeds
@@ -80,8 +81,9 @@ test "she can only plan to fetch the deadwood that she has seen" {
 test "on the last night she can plan to boil where she is, and nothing else" {
   trip = after_resting(Expedition(1), 74)
   beside = trip.place.toward(:east) else panic("the river runs east")
-  expect timetable(trip, [:boil, :boil_at(trip.place)]) == ["5 20:00 3", "5 20:30 2"]
-  expect plan_of(trip, [each(Stop.rest, Stop.gather, Stop.boil_at(beside))]) fails :last_night
+  expect timetable(trip, [:boil, :boil_at(:station)]) == ["5 20:00 3", "5 20:30 2"]
+  stop = each(Stop.rest, Stop.gather, Stop.boil_at(:camp('A')))
+  expect plan_of(with_camp(trip, beside), [stop]) fails :last_night
   expect plan_of(moved_to(trip, trip.land.deadwood[0]), [:gather]) fails :last_night
 }
 

@@ -83,7 +83,9 @@ fn draw_stops(edit frame: Frame, trip: Expedition, planned: Plan, choice: Pass, 
   for at in legs.size..planned.stops.size {
     stop = planned.stops[at]
     frame.put(1, stops_row + at, action_name(stop), faint)
-    if stop is :boil_at(place) { frame.append(" {whereabouts(trip, place)}", faint) }
+    if stop is :boil_at(site) and site.place(trip) is some(place) {
+      frame.append(" {whereabouts(trip, place)}", faint)
+    }
   }
 
   if schedule.obstacle is some(obstacle) {

@@ -1,5 +1,6 @@
 // Types at the game, and reads the plan page as a player would.
 import ./app { App }
+import ./camps { camps }
 import ./player {
   backspace, escape, game_after, plan_message, plan_rows, screen_after, send, tour, words_of,
 }
@@ -184,7 +185,7 @@ fn reasons(game: App, key: Char) -> List<Obstacle> {
   goal = match key {
     '0' => some(trip.land.station)
     '1'..='5' => trip.land.passes[Int(key) - Int('1')]
-    'A'..='Z' => narration.camps(trip).get(Int(key) - Int('A'))
+    'A'..='Z' => camps(trip).get(Int(key) - Int('A'))
     else => trip.place
   }
 

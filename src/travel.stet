@@ -1,7 +1,8 @@
 // The places that she can walk to with one command.
+import ./camps { camps }
 import ./expedition { Expedition }
 import ./grid { Place }
-import ./narration { camps, place_name }
+import ./narration { place_name }
 import ./routes { Route, Routes }
 
 pub data Destination { name: Text, route: Route }
