@@ -30,6 +30,21 @@ pub fn next_dawn(time: Minute) -> Minute {
   (time - dawn).floor_div(minutes_per_day) * minutes_per_day + minutes_per_day + dawn
 }
 
+// This time if it's day, and otherwise the next dawn. There's none after the last dusk.
+pub fn first_light(time: Minute) -> Minute? {
+  claim if result is some(light) { light == daylight_from(time) }
+
+  if is_past_last_dusk(time) { return none }
+  if is_dark(time) { next_dawn(time) } else { time }
+}
+
+// This spells out the hours in NOTES.md, so that changing a constant breaks the claims that use it.
+pub spec fn daylight_from(time: Int) -> Int {
+  hour = time / 60 % 24
+  midnight = time - time % (24 * 60)
+  if hour < 6 { midnight + 6 * 60 } else if hour < 20 { time } else { midnight + 30 * 60 }
+}
+
 pub fn clock_text(time: Minute) -> Text {
   "{(time % minutes_per_day / 60).zero_pad(2)}:{(time % 60).zero_pad(2)}"
 }

@@ -1,13 +1,13 @@
 // The stops that she means to make, and where and when each would happen. This is all worked out
 // from the map and the clock. Trying a stop on a copy of the survey would see weather that hasn't
 // come.
-import ./calendar { Minute }
+import ./calendar { Minute, daylight_from }
 import ./camps { camp_with_letter }
 import ./expedition { Expedition, boiling_minutes, gathering_minutes, pack_size, resting_minutes }
 import ./grid { Direction, Place }
-import ./land { Land, Pass }
+import ./land { Pass }
 import ./notebook { Boiling }
-import ./routes { Routes }
+import ./routes { Routes, end_of_walk, walked }
 
 pub const max_stops = 8
 
@@ -133,7 +133,7 @@ fn next_leg(trip: Expedition, earlier: [Leg], stop: Stop) -> Leg {
 
   steps = way_to(trip, earlier, start, stop)
   fuel = fuel_after(had, stop)
-  (place, arrival) = end_of_walk(trip, start, time, steps)
+  (place, arrival) = end_of_walk(trip.land, start, time, steps) else fail Obstacle.last_night
   begins = if stop is :gather { first_light(arrival) } else { arrival }
   ends = match stop {
     :boil_at(_) | :boil => begins + boiling_minutes
@@ -172,50 +172,7 @@ fn fuel_after(fuel: Int, stop: Stop) -> Int {
   }
 }
 
-// Where and when these steps end, if she sleeps wherever night stops her.
-fn end_of_walk(
-  trip: Expedition,
-  start: Place,
-  departure: Minute,
-  steps: [Direction],
-) -> (Place, Minute) {
-  claim if succeeds { result == walked(trip.land, start, departure, steps) }
-  claim if succeeds { result.1 == departure or result.1 < calendar.days * 24 * 60 }
-
-  var place = start, time = departure
-  for at, direction in steps {
-    invariant (place, time) == walked(trip.land, start, departure, steps[..at])
-    invariant time == departure or time < calendar.days * 24 * 60
-
-    place = place.toward(direction) else panic("a route stays on the map")
-    minutes = trip.land.ground(place).minutes else panic("a route avoids the crags")
-    time = first_light(time) + minutes
-  }
-
-  (place, time)
-}
-
-// This time if it's day, and otherwise the next dawn.
-fn first_light(time: Minute) -> Minute {
-  claim if succeeds { result == daylight_from(time) }
-
-  if calendar.is_past_last_dusk(time) { fail Obstacle.last_night }
-  if calendar.is_dark(time) { calendar.next_dawn(time) } else { time }
-}
-
-// These spell out the figures in NOTES.md. The rows and the real walk are both held to them.
-spec fn daylight_from(time: Int) -> Int {
-  hour = time / 60 % 24
-  midnight = time - time % (24 * 60)
-  if hour < 6 { midnight + 6 * 60 } else if hour < 20 { time } else { midnight + 30 * 60 }
-}
-
-spec fn walked(land: Land, start: Place, departure: Int, steps: [Direction]) -> (Place, Int) {
-  last = steps.last() else return (start, departure)
-  (from, time) = walked(land, start, departure, steps[..steps.size - 1])
-  place = from.toward(last) else from
-  (place, daylight_from(time) + (land.grounds[place.index()].minutes else 0))
-}
+fn first_light(time: Minute) -> Minute { calendar.first_light(time) else fail Obstacle.last_night }
 
 // The leg has the place, the times and the fuel that it should, from how things stand in `trip`.
 pub spec fn Leg.starts_from(self, trip: Expedition) -> Bool {

@@ -1,8 +1,9 @@
 // The quickest ways over the ground that she has seen.
 import graph
-import ./calendar { Minute }
+import ./calendar { Minute, daylight_from }
 import ./expedition { Expedition }
 import ./grid { Direction, Place, places, square_count }
+import ./land { Land }
 
 // `minutes` leaves out any night on the way.
 pub data Route { steps: List<Direction>, minutes: Int }
@@ -41,17 +42,43 @@ pub fn Routes.nearest(self, goals: [Place]) -> Place? {
   costs.min_by(((_, cost)) => cost).map(((goal, _)) => goal)
 }
 
-// When `follow` would get her there, or none if it would stop short. This doesn't try the walk on a
-// copy, which would see weather that hasn't come.
-pub fn arrival(trip: Expedition, route: Route) -> Minute? {
-  var place = trip.place, time = trip.time
-  for direction in route.steps {
-    if calendar.is_dark(time) or time >= calendar.deadline { return none }
+// Where and when these steps end, if she sleeps wherever night stops her, or none if that would be
+// the last night. This doesn't try the walk on a copy, which would see weather that hasn't come.
+pub fn end_of_walk(
+  land: Land,
+  start: Place,
+  departure: Minute,
+  steps: [Direction],
+) -> (Place, Minute)? {
+  claim if result is some(end) { end == walked(land, start, departure, steps) }
+  claim if result is some(end) { end.1 == departure or end.1 < calendar.days * 24 * 60 }
+
+  var place = start, time = departure
+  for at, direction in steps {
+    invariant (place, time) == walked(land, start, departure, steps[..at])
+    invariant time == departure or time < calendar.days * 24 * 60
+
     place = place.toward(direction) else panic("a route stays on the map")
-    time += trip.land.ground(place).minutes else panic("a route avoids the crags")
+    minutes = land.ground(place).minutes else panic("a route avoids the crags")
+    time = (try calendar.first_light(time)) + minutes
   }
 
-  time
+  (place, time)
+}
+
+// A plan's rows and the real walk are both held to this.
+pub spec fn walked(land: Land, start: Place, departure: Int, steps: [Direction]) -> (Place, Int) {
+  last = steps.last() else return (start, departure)
+  (from, time) = walked(land, start, departure, steps[..steps.size - 1])
+  place = from.toward(last) else from
+  (place, daylight_from(time) + (land.grounds[place.index()].minutes else 0))
+}
+
+// When `follow` would get her there, or none if night would stop her on the way.
+pub fn arrival(trip: Expedition, route: Route) -> Minute? {
+  (_, time) = try end_of_walk(trip.land, trip.place, trip.time, route.steps)
+  has_slept = time > trip.time + route.minutes
+  if has_slept { none } else { time }
 }
 
 // If night falls or her time is up, this returns false and leaves her where she got to.
