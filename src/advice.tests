@@ -119,12 +119,12 @@ type Pause = at_once | stroll | rest
 
 test "a return is called a measure of the drift just when it is one" (pauses: List<Pause>) {
   var trip = Expedition(1), measures = 0
-  trip.walk(:east)
+  trip.step_for_good(:east)
   var before = trip.boil()
   for pause in pauses.first_items(3) {
     match pause {
       :at_once => {}
-      :stroll => for way in [grid.Direction.east, :west] { trip.walk(way) }
+      :stroll => for way in [grid.Direction.east, :west] { trip.step_for_good(way) }
       :rest => trip.rest()
     }
 

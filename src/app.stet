@@ -241,7 +241,7 @@ fn App.press_in_field(edit self, key: Key) {
 }
 
 fn App.step(edit self, direction: Direction) {
-  @trip.step(direction)
+  @trip.step_undoably(direction)
   @message = surroundings(@trip)
 }
 

@@ -215,16 +215,17 @@ spec fn minutes_to_enter(ground: Ground) -> Int? {
   }
 }
 
-// Walks one square for good, as travel and plans do.
-pub fn Expedition.walk(edit self, direction: Direction) {
-  claim if old @has_daylight()
-      and (old @place).toward(direction) is some(next)
-      and minutes_to_enter(@land.grounds[next.index()]) is some(minutes) {
-    succeeds and @place == next and @time == old @time + minutes
-  } else {
-    fails
-  }
+// Where and when a step this way would end, or none if she can't take it.
+spec fn Expedition.end_of_step(self, direction: Direction) -> (Place, Int)? {
+  if not @has_daylight() { return none }
+  next = try @place.toward(direction)
+  minutes = try minutes_to_enter(@land.grounds[next.index()])
+  (next, @time + minutes)
+}
 
+// Walks one square as travel and plans do. Neither this step nor any before it can be taken back.
+pub fn Expedition.step_for_good(edit self, direction: Direction) {
+  claim (old self).end_of_step(direction) == if succeeds { some((@place, @time)) } else { none }
   claim if fails { identical(self, old self) }
 
   @need_daylight()
@@ -237,19 +238,13 @@ pub fn Expedition.walk(edit self, direction: Direction) {
 }
 
 // Walks one square, and remembers it so that it can be taken back.
-pub fn Expedition.step(edit self, direction: Direction) {
+pub fn Expedition.step_undoably(edit self, direction: Direction) {
   claim if succeeds { @is_step_after(old self) } else { identical(self, old self) }
-  claim if old @has_daylight()
-      and (old @place).toward(direction) is some(next)
-      and minutes_to_enter(@land.grounds[next.index()]) is some(minutes) {
-    succeeds and @place == next and @time == old @time + minutes
-  } else {
-    fails
-  }
+  claim (old self).end_of_step(direction) == if succeeds { some((@place, @time)) } else { none }
 
   footprint = Footprint { place: @place, time: @time, seen: @seen }
   trail = @trail.last_items(remembered_steps - 1) + [footprint]
-  @walk(direction)
+  @step_for_good(direction)
   @trail = trail
 }
 

@@ -105,20 +105,20 @@ test "she sets out from the Station at dawn, and has seen only what's near it" {
 test "a step takes as long as its ground, and crags and the map's edge stop her" {
   pass = Expedition(1).land.passes[0]
   var trip = at(pass)
-  expect trip.walk(:east) fails :too_steep
-  trip.walk(:north)
+  expect trip.step_for_good(:east) fails :too_steep
+  trip.step_for_good(:north)
   expect trip.place == Place { x: pass.x, y: pass.y - 1 } and trip.time == 6 * 60 + 30
   expect trip.has_seen(pass)
 
   trip.place = Place { x: 0, y: 17 }
-  expect trip.walk(each(Direction.west, Direction.south)) fails :off_the_map
+  expect trip.step_for_good(each(Direction.west, Direction.south)) fails :off_the_map
 }
 
 test "a step that's taken back leaves the survey as it was, with the same ground unseen" {
   start = Expedition(1)
   var trip = copy start
   direction = each(Direction.all)
-  trip.step(direction)
+  trip.step_undoably(direction)
   expect trip.place != start.place and trip.time > start.time
 
   // To the south, she could already see to the edge of the map.
@@ -131,22 +131,22 @@ test "a step that's taken back leaves the survey as it was, with the same ground
 test "a step stays once it has reached the next hour, even under the same sky" {
   var trip = Expedition { ..Expedition(1), time: 6 * 60 + 49 }
   trip.weather.skies[7] = trip.sky()
-  trip.step(:east)
+  trip.step_undoably(:east)
   trip.take_back()
   expect trip.time == 6 * 60 + 49
 
   trip.time += 1
-  trip.step(:east)
+  trip.step_undoably(:east)
   expect trip.take_back() fails :hour_turned
   expect trip.time == 7 * 60
 }
 
 test "no step can be taken back after a walk, a boiling, a gathering or a rest" {
   var trip = Expedition(1)
-  trip.step(:east)
+  trip.step_undoably(:east)
   trip.land.deadwood.push(trip.place)
   match each("walk", "boil", "gather", "rest") {
-    "walk" => trip.walk(:east)
+    "walk" => trip.step_for_good(:east)
     "boil" => _ = trip.boil()
     "gather" => trip.gather()
     else => trip.rest()
@@ -172,7 +172,7 @@ test "she can't walk or gather after dusk, and sleeps until dawn" {
   var trip = at(Expedition(1).land.deadwood[0])
   for _ in 0..14 { trip.rest() }
   expect trip.time == 20 * 60
-  expect trip.walk(:north) fails :too_dark
+  expect trip.step_for_good(:north) fails :too_dark
   expect trip.gather() fails :too_dark
   trip.rest()
   expect trip.time == 30 * 60
@@ -183,7 +183,7 @@ test "the survey ends at dawn after the fifth day" {
   for _ in 0..5 * 15 { trip.rest() }
   expect trip.is_over() and trip.time == 126 * 60
   expect trip.rest() fails :too_late
-  expect trip.walk(:east) fails :too_late
+  expect trip.step_for_good(:east) fails :too_late
 }
 
 test "she sees further under a better sky, and further still from a pass" {
@@ -248,7 +248,7 @@ test "there's no verdict before she stakes, and nothing to do after" {
   trip.stake(:ibex)
   expect trip.stake(:wind) fails :already_staked
   expect trip.boil() fails :already_staked
-  expect trip.walk(:east) fails :already_staked
+  expect trip.step_for_good(:east) fails :already_staked
   expect trip.take_back() fails :already_staked
   expect trip.verdict()?.staked == :ibex
 }
@@ -273,7 +273,7 @@ test "until she stakes, no page depends on the true heights or pressures" {
 test "the longest survey, with every bundle burned in a camp of its own, fits the pages" {
   var trip = Expedition(1)
   for _ in 0..starting_fuel {
-    trip.walk(:east)
+    trip.step_for_good(:east)
     _ = trip.boil()
   }
 

@@ -15,7 +15,7 @@ test "the map shows nothing of the ground that she hasn't seen" (seed: Int) {
 fn camping(seed: Int, sky: Sky, hour: Int) -> Expedition {
   start = Expedition(seed)
   var trip = with_future(start, start, sky, 10_130)
-  trip.walk(:east)
+  trip.step_for_good(:east)
   _ = trip.boil()
   while trip.time < hour * 60 { trip.rest() }
   trip

@@ -4,7 +4,7 @@ test "camps are lettered in the order that she made them" {
   var trip = Expedition(1)
   _ = trip.boil()
   for direction in [grid.Direction.east, :east, :west] {
-    trip.walk(direction)
+    trip.step_for_good(direction)
     _ = trip.boil()
   }
 
@@ -20,7 +20,7 @@ test "a boiling says what it has taught her" {
     .starts_with("The water boils at 96.22 °C ±0.02, which reads as 1134 m.")
   expect boiling(trip, at_station)
     .ends_with("1208 m, so in this weather the kettle reads 74 m too low.")
-  trip.walk(:east)
+  trip.step_for_good(:east)
   first = trip.boil()
   expect boiling(trip, first).contains("Boil at Camp A again")
   for _ in 0..5 { trip.rest() }

@@ -107,7 +107,7 @@ pub fn approach(edit trip: Expedition, leg: Leg) {
       == walked(trip.land, old trip.place, old trip.time, leg.steps[..at])
 
     sleep_if_dark(edit trip)
-    trip.walk(direction)
+    trip.step_for_good(direction)
   }
 
   if leg.stop is :gather { sleep_if_dark(edit trip) }

@@ -90,7 +90,7 @@ test "on the last night she can plan to boil where she is, and nothing else" {
 test "a stop that has become impossible stays, and nothing can follow it until it's removed" {
   var trip = Expedition(1)
   var plan = plan_of(trip, [:rest, :gather, :boil])
-  for direction in plan.schedule(trip).legs[1].steps { trip.walk(direction) }
+  for direction in plan.schedule(trip).legs[1].steps { trip.step_for_good(direction) }
   trip.gather()
   expect plan.schedule(trip) is Schedule { legs: [_], obstacle: some(:no_room) }
   expect plan.add(trip, :rest) fails :blocked

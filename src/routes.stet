@@ -88,7 +88,7 @@ pub fn follow(edit trip: Expedition, route: Route) -> Bool {
   for direction in route.steps {
     invariant trip.has_no_step_since(old trip)
 
-    trip.walk(direction) catch refusal {
+    trip.step_for_good(direction) catch refusal {
       if refusal is not :too_dark | :too_late { panic("only the clock stops a journey") }
       return false
     }

@@ -53,7 +53,7 @@ test "after a long survey, each route keeps to ground that she has seen, and non
 test "the arrival that's foretold is the one that she gets, at any hour of the five days" {
   set_time_limit(120s)
   var trip = Expedition(each(1, 88))
-  for _ in 0..each(0..3) { trip.walk(:east) }
+  for _ in 0..each(0..3) { trip.step_for_good(:east) }
   loop {
     routes = Routes(trip)
     for goal in places {

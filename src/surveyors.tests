@@ -80,7 +80,7 @@ fn boil_at(edit trip: Expedition, goal: Place) {
     } else {
       ways = Routes(trip)
       route = ways.to(next_stop(trip, ways, goal) else return) else panic("it was in reach")
-      trip.walk(route.steps[0])
+      trip.step_for_good(route.steps[0])
     }
   }
 }

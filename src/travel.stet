@@ -23,7 +23,7 @@ pub fn destinations(trip: Expedition) -> List<Destination> {
 test "she can go back to each camp, but not to a pass that she hasn't found" {
   var trip = Expedition(1)
   for _ in 0..2 {
-    trip.walk(:east)
+    trip.step_for_good(:east)
     _ = trip.boil()
   }
 

@@ -16,7 +16,7 @@ import ./verdict_page
 // She can only play what she can see, so a window that's too small takes no keys.
 pub fn show(edit app: App) {
   // Only a key moves the clock, so a page can't take a copy on to weather that hasn't come.
-  claim never uses Expedition.walk except [App.press]
+  claim never uses Expedition.step_for_good except [App.press]
   claim never uses Expedition.rest except [App.press]
   claim never uses Expedition.gather except [App.press]
 
