@@ -43,7 +43,9 @@ test "no keys break a rule or a page" (seed: Int, moves: List<Move>) {
 test "when the time runs out, she can still stake" {
   var app = App { ..App(1), page: :field }
   play_and_check(edit app, "b" + "r".repeat(80))
-  expect app.trip.is_over() and app.message.starts_with("The mail coach is waiting.")
+  expect app.trip.is_over()
+  expect app.message
+    == "The mail coach is waiting. All that's left is to stake your name on a pass (s)."
   play_and_check(edit app, "nns2\r")
   expect app.trip.verdict() is some(verdict) and verdict.is_right()
 }

@@ -24,12 +24,14 @@ const remembered_steps = 3
 // How many squares further she sees from a pass.
 const view_from_pass = 3
 
+// Each message only says why. What she can do about it depends on her prospects, so all of that is
+// in narration.remedy.
 pub table Refusal | message: Str {
-  too_late        | "The mail coach is waiting. All that's left is to stake your name on a pass (s)."
+  too_late        | "The mail coach is waiting."
   too_dark        | "It's too dark for that."
   off_the_map     | "Your commission ends at the edge of the map."
   too_steep       | "The crags are too steep to climb."
-  no_deadwood     | "There's no dry wood here. Look for deadwood in the forests."
+  no_deadwood     | "There's no dry wood here."
   pack_full       | "Your pack can't hold another bundle."
   no_fuel         | "You have no fuel."
   already_staked  | "Your report has been sent."

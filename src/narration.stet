@@ -3,7 +3,7 @@ import ./calendar
 import ./camps { camp_letter, camps }
 import ./expedition { Expedition, Refusal }
 import ./grid { Place }
-import ./prospects { can_boil_again, can_boil_now, can_walk_again }
+import ./prospects { can_boil_again, can_boil_now, can_walk_again, is_last_night }
 import ./reading { Reading }
 import ./thermometer { stated_error }
 
@@ -34,7 +34,7 @@ pub fn duration(minutes: Int) -> Text {
 
 // A message as the map shows it. On the last night, each one ends with the warning.
 pub fn with_warning(trip: Expedition, message: Str) -> Text {
-  if trip.is_over() or not calendar.is_past_last_dusk(trip.time) { return message }
+  if not is_last_night(trip) { return message }
   "{message} Sleeping (r) now ends the survey."
 }
 
@@ -45,16 +45,18 @@ pub fn refusal(trip: Expedition, reason: Refusal) -> Text {
 }
 
 table remedy(reason: Refusal, can_boil: Bool, can_walk: Bool) -> Str? {
-  :too_dark | true  | true  => "You can still boil (b), or sleep until dawn (r)."
-  :too_dark | true  | false => "You can still boil (b)."
-  :too_dark | false | true  => "You can sleep until dawn (r)."
-  :no_fuel  | _     | true  => "Gather a bundle of deadwood (g) in the forests."
-  _         | _     | _     => none
+  :too_late    | _     | _     => "All that's left is to stake your name on a pass (s)."
+  :too_dark    | true  | true  => "You can still boil (b), or sleep until dawn (r)."
+  :too_dark    | true  | false => "You can still boil (b)."
+  :too_dark    | false | true  => "You can sleep until dawn (r)."
+  :no_deadwood | _     | true  => "Look for deadwood in the forests."
+  :no_fuel     | _     | true  => "Gather a bundle of deadwood (g) in the forests."
+  _            | _     | _     => none
 }
 
 // What's worth saying about where she stands, if anything.
 pub fn surroundings(trip: Expedition) -> Text {
-  if trip.is_over() { return Refusal.too_late.message }
+  if trip.is_over() { return refusal(trip, :too_late) }
 
   var notes = List<Text>()
   if trip.readings.last_where(entry => entry.place == trip.place) is some(entry) {
@@ -74,7 +76,7 @@ pub fn surroundings(trip: Expedition) -> Text {
     notes.push("There's a bundle of deadwood here (g).")
   }
 
-  if calendar.is_past_last_dusk(trip.time) {
+  if is_last_night(trip) {
     notes.push("Your last night has fallen.")
   } else if calendar.is_dark(trip.time) {
     notes.push("Night has fallen: sleep until dawn (r).")
@@ -111,7 +113,7 @@ fn lesson(trip: Expedition, entry: Reading) -> Text {
     return "That's {change} {duration(entry.time - before.time)} ago. {meaning}"
   }
 
-  if calendar.is_past_last_dusk(trip.time) { return "Some of that may be weather." }
+  if not can_walk_again(trip) { return "Some of that may be weather." }
   "Some of that may be weather. Boil at {place_name(trip, entry.place)} again later to see how it has drifted."
 }
 

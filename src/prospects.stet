@@ -8,6 +8,11 @@ pub fn can_walk_again(trip: Expedition) -> Bool {
   trip.staked is none and not calendar.is_past_last_dusk(trip.time)
 }
 
+// She still has time, but sleeping would end it.
+pub fn is_last_night(trip: Expedition) -> Bool {
+  calendar.is_past_last_dusk(trip.time) and not trip.is_over()
+}
+
 pub fn can_boil_now(trip: Expedition) -> Bool {
   trip.staked is none and not trip.is_over() and trip.fuel > 0
 }

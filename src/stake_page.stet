@@ -1,10 +1,10 @@
 // Compares the passes, and asks which one she'll recommend.
 import extra/tui { Frame, Style }
-import ./calendar
 import ./expedition { Expedition }
 import ./land { Pass }
 import ./notebook { Estimate }
 import ./page { accent, faint, plain }
+import ./prospects
 import ./standings { Standing, widest_safe_doubt }
 
 const table_row = 5
@@ -130,9 +130,7 @@ fn advice(trip: Expedition, choice: Pass) -> Text {
 }
 
 fn next_step(trip: Expedition) -> Text {
-  if calendar.is_past_last_dusk(trip.time) {
-    return "There's no time left to walk to another pass."
-  }
+  if not prospects.can_walk_again(trip) { return "There's no time left to walk to another pass." }
 
   "To compare two passes closely, boil on one, then the other, then the first again."
 }

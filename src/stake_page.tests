@@ -1,4 +1,5 @@
 // Reads the page as a player would, and checks each figure, bar and color against the notebook.
+import ./calendar
 import ./player { game_after, screen_after, tour, words_of }
 import ./surveyors
 import ./view

@@ -18,7 +18,8 @@ test "boiling burns a bundle and makes a camp" {
 
 test "a refusal says why" {
   expect screen_after(1, "bbbbb").contains("You have no fuel.")
-  expect screen_after(1, "g").contains("There's no dry wood here.")
+  expect map_message(screen_after(1, "g"))
+    == "There's no dry wood here. Look for deadwood in the forests."
   expect screen_after(1, "r".repeat(14) + "l").contains("It's too dark")
 }
 
