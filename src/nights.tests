@@ -1,11 +1,12 @@
-// Checks what she's told at night, and once the survey has ended.
-import ./advice { has_time_after_rest }
+// Checks what she's told as her time runs out: at night, on the last night, and once the survey has
+// ended.
 import ./app { App, playing }
 import ./calendar
 import ./expedition { Expedition, moved_to }
 import ./grid { Place }
 import ./narration
-import ./player { map_message, play_watching, screen_after }
+import ./player { map_message, play, play_watching, screen_after, words_of }
+import ./stake_page
 import ./view
 
 const warning = "Sleeping (r) now ends the survey."
@@ -20,6 +21,14 @@ test "a key that's refused on the last night leaves the warning" {
 
   morning = screen_after(1, held + "ur")
   expect morning.contains("Coach day, 06:00") and not map_message(morning).contains("Sleeping")
+}
+
+test "on the last night, she isn't told to boil again in the morning" {
+  dusk = "r".repeat(74)
+  expect screen_after(1, dusk).contains("Day 5 of 5, 20:00")
+  expect map_message(screen_after(1, dusk)).ends_with("Your last night has fallen. {warning}")
+  expect not screen_after(1, dusk).contains("night's drift")
+  expect screen_after(1, dusk + "brb").contains("The mail coach is waiting.")
 }
 
 test "on the last night with no fuel, she's told neither to gather nor to boil" {
@@ -99,6 +108,12 @@ table Errand | keys: Str {
 // What's still open to her, which is found by trying it on copies.
 data Chances { walk: Bool, boil_now: Bool, boil: Bool, return_later: Bool }
 
+fn has_time_after_rest(trip: Expedition) -> Bool {
+  var rested = copy trip
+  rested.rest() catch _ { return false }
+  not rested.is_over()
+}
+
 fn chances(trip: Expedition) -> Chances {
   var boiled = copy trip, has_returned = false
   loop {
@@ -116,7 +131,8 @@ fn expect_sound_message(trip: Expedition, said: Str, can: Chances) {
   is_last_night = not trip.is_over() and not can.walk
   expect said.count(warning) == if is_last_night { 1 } else { 0 }
   expect not said.contains("until dawn") or (calendar.is_dark(trip.time) and not is_last_night)
-  expect can.walk or not ["(g)", "deadwood", "again later"].any(offer => said.contains(offer))
+  expect can.walk
+    or not ["(g)", "deadwood", "again later", "before and after"].any(offer => said.contains(offer))
   expect can.boil or not ["(b)", "Boil", "boiling"].any(offer => said.contains(offer))
   expect can.boil_now or not ["still boil", "before and after"].any(offer => said.contains(offer))
 
@@ -134,6 +150,8 @@ fn expect_sound_message(trip: Expedition, said: Str, can: Chances) {
   here = narration.surroundings(trip)
   is_new = not trip.readings.any(entry => entry.place == trip.place)
   expect here.contains("(g)") == (can.walk and trip.has_deadwood(trip.place))
+  expect here.contains("before and after")
+    == (can.walk and can.boil_now and calendar.is_dark(trip.time))
   if is_new and trip.place == trip.land.station { expect here.contains("(b)") == can.boil }
 }
 
@@ -160,6 +178,27 @@ test "whatever she does first in the dark, she can rely on what she's told" {
   set_time_limit(120s)
   game = evening(each(4, 5), each(Spot.all), each(0, 3, 4), :stream)
   for errand in Errand.all { run_errands(game, [:rest, errand]) }
+}
+
+test "so she can at every hour of the five days, and she's warned before she sleeps the last away" {
+  set_time_limit(120s)
+  start = Expedition(1)
+  var game = playing(moved_to(start, start.land.place_of(:wind)))
+  play(edit game, "b".repeat(each(1..4)))
+  loop {
+    trip = game.trip
+    expect_sound_advice(game)
+    stakes = words_of(stake_page.draw(trip, :wind).text())
+    expect stakes.contains("then the other") == has_time_after_rest(trip)
+    if trip.is_over() { break }
+
+    // A return, the Station and a new camp each have their own message.
+    for place in [trip.place, trip.land.station, trip.land.deadwood[0]] {
+      run_errands(playing(moved_to(trip, place)), [:boil])
+    }
+
+    play(edit game, "r")
+  }
 }
 
 test "so she can as she burns the last of her fuel, and after the survey has ended" {

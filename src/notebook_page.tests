@@ -1,3 +1,4 @@
+import ./grid
 import ./player { game_after, render, words_of }
 import ./surveyors
 
@@ -53,4 +54,36 @@ test "a notebook that's longer than its page scrolls to keep the chosen reading 
   oldest = render(edit game, "kkkk")
   expect listed(oldest) == ([1, 2, 3, 4, 5, 6, 7, 8], [1])
   expect render(edit game, "k").runs() == oldest.runs()
+}
+
+// Whether this reading, with only the one before it there, makes the drift any surer.
+fn narrows_drift(trip: Expedition, before: Reading, entry: Reading) -> Bool {
+  known = trip.notebook().benchmark
+  doubts = [Notebook([before], known), Notebook([before, entry], known)].map(notebook => {
+    notebook.drift_between(before.hour(), entry.hour()).doubt
+  })
+
+  doubts[1] < doubts[0]
+}
+
+type Pause = at_once | stroll | rest
+
+test "a return is called a measure of the drift just when it is one" (pauses: List<Pause>) {
+  var trip = Expedition(1), measures = 0
+  trip.step_for_good(:east)
+  var before = trip.boil()
+  for pause in pauses.first_items(3) {
+    match pause {
+      :at_once => {}
+      :stroll => for way in [grid.Direction.east, :west] { trip.step_for_good(way) }
+      :rest => trip.rest()
+    }
+
+    entry = trip.boil()
+    is_measure = narrows_drift(trip, before, entry)
+    if is_measure { measures += 1 }
+    expect narration.boiling(trip, entry).contains("measure of the drift") == is_measure
+    expect draw(trip, 0).text().contains("with {measures} measure")
+    before = entry
+  }
 }

@@ -5,7 +5,7 @@ test "with no readings there's no favorite, and every other pass is a rival" {
   expect rivals(Expedition(1), :ibex) == [:raven, :wind, :monk, :notch]
 }
 
-// This isn't so in every range. advice.tests measures how often the player is misled.
+// This isn't so in every range. clearly_above.tests measures how often the player is misled.
 test "after shrewd surveys of the first 40 ranges, a pass with no rivals left is the lowest" {
   set_time_limit(120s)
   var certain = 0

@@ -150,13 +150,6 @@ test "nightfall stops a journey, and she can't start one in the dark" {
   expect screen_after(1, late + "\rt").contains("It's too dark")
 }
 
-test "on the last night, she isn't told to boil again in the morning" {
-  last_night = "r".repeat(74)
-  expect screen_after(1, last_night).contains("Day 5 of 5, 20:00")
-  expect screen_after(1, last_night + "brb").contains("The mail coach is waiting.")
-  expect not screen_after(1, last_night).contains("night's drift")
-}
-
 test "staking ends the survey and shows the truth, but only at Enter" {
   expect screen_after(1, "s3").contains("You haven't boiled on Ibex Pass")
   expect screen_after(1, "sjj") == screen_after(1, "s3")
