@@ -83,9 +83,10 @@ pub type Expedition {
         and @time == old @time + 30)
   }
 
-  // The range is fair: there's a way from the Station to each pass, and no two passes are level.
+  // The range is fair: there's a way from the Station to each pass, and the passes are far
+  // enough apart for the thermometer to tell.
   claim every pass in @land.passes { walks.can_walk(@land.grounds, @land.station, pass) }
-  claim @relief.parts_passes_by(1, @land)
+  claim @relief.parts_passes_by(15, @land)
 
   // Nothing that she does changes the mountains or the weather, or turns the clock back to before
   // an hour whose sky she has seen.
@@ -177,7 +178,6 @@ pub spec fn Expedition.has_no_step_since(self, earlier: Expedition) -> Bool {
 
 pub fn Expedition.new(seed: Int) -> Expedition {
   claim result.is_start_of(seed)
-  claim result.relief.parts_passes_by(15, result.land)
 
   var rng = random.new(seed)
   land = landscape.generate(edit rng)

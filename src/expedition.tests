@@ -36,7 +36,8 @@ pub fn is_same_survey(one: Expedition, other: Expedition) -> Bool {
 
 // The same survey with other true heights and pressures, under which `readings` come out the same.
 // A place that's 9 m higher boils alike under 1 hPa more, so the places and hours that readings
-// link are shifted together. The Station stays where it is.
+// link are shifted together. The Station stays where it is. No two passes end up level, so there's
+// still a verdict, but they may be closer than in a real range.
 pub fn twin_of(trip: Expedition, readings: [Reading], edit rng: Rng) -> Expedition {
   var groups = List.filled_by(square_count + calendar.hour_count, at => at)
   for entry in readings {

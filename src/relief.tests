@@ -7,12 +7,8 @@ fn range_of(seed: Int) -> (Land, Relief) {
   (land, Relief(land, edit rng))
 }
 
-test "no two passes are within 15 m of each other" (seed: Int) {
-  (land, relief) = range_of(seed)
-  heights = land.passes.map(place => relief.height(place)).sorted()
-  for rank in 1..pass_count { expect heights[rank] - heights[rank - 1] >= 15 }
-}
-
+// That no gap is under 15 m is proved for every range. This adds the upper limit, and that each gap
+// between the two turns up.
 test "each pass is from 15 to 28 m above the next lower one" {
   var gaps = Set<Int>()
   for seed in 0..100 {
