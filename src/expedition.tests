@@ -1,10 +1,3 @@
-import extra/tui
-import ./field_page
-import ./notebook_page
-import ./stake_page
-import ./surveyors
-import ./travel_page
-
 fn at(place: Place) -> Expedition { moved_to(Expedition(1), place) }
 
 // Puts her somewhere else, in no time.
@@ -58,6 +51,11 @@ pub fn twin_of(trip: Expedition, readings: [Reading], edit rng: Rng) -> Expediti
       return Expedition { ..trip, relief, weather }
     }
   }
+}
+
+// Whether both the true heights and the weather differ, as a twin's have to.
+pub fn is_other_range(one: Expedition, other: Expedition) -> Bool {
+  one.relief != other.relief and one.weather != other.weather
 }
 
 // The same survey, but all the ground that she hasn't seen is `ground`. If that's forest, it's full
@@ -252,44 +250,4 @@ test "there's no verdict before she stakes, and nothing to do after" {
   expect trip.step_for_good(:east) fails :already_staked
   expect trip.take_back() fails :already_staked
   expect trip.verdict()?.staked == :ibex
-}
-
-fn pages_of(trip: Expedition) -> List<tui.Frame> {
-  [
-    field_page.draw(trip, ""),
-    travel_page.draw(trip, 0),
-    notebook_page.draw(trip, trip.readings.size - 1),
-    stake_page.draw(trip, :ibex),
-  ]
-}
-
-test "until she stakes, no page depends on the true heights or pressures" {
-  trip = surveyors.methodical_survey(each(1..4))
-  var rng = random.new(99)
-  twin = twin_of(trip, trip.readings, edit rng)
-  expect twin.relief != trip.relief and twin.weather != trip.weather
-  expect pages_of(twin).map(frame => frame.runs()) == pages_of(trip).map(frame => frame.runs())
-}
-
-test "the longest survey, with every bundle burned in a camp of its own, fits the pages" {
-  var trip = Expedition(1)
-  for _ in 0..starting_fuel {
-    trip.step_for_good(:east)
-    _ = trip.boil()
-  }
-
-  for place in copy trip.land.deadwood {
-    while calendar.is_dark(trip.time) { trip.rest() }
-    trip.place = place
-    trip.gather()
-    _ = trip.boil()
-    for _ in 0..3 { trip.rest() }
-  }
-
-  while not trip.is_over() { trip.rest() }
-  texts = pages_of(trip).map(frame => frame.text())
-  expect texts[0].contains("Coach day, 06:00") and texts[0].contains("0/5")
-  expect texts[2].contains("20 readings")
-    and texts[2].contains("Camp T")
-    and texts[2].contains("Day 5")
 }

@@ -3,7 +3,7 @@
 import random { Rng }
 import extra/tui { Run }
 import ./app { playing }
-import ./expedition { Expedition, moved_to, truth_of, twin_of, with_unseen }
+import ./expedition { Expedition, is_other_range, moved_to, truth_of, twin_of, with_unseen }
 import ./land { Ground, Pass }
 import ./player { play_watching }
 import ./surveyors
@@ -23,6 +23,7 @@ fn record(start: Expedition, keys: Str) -> Recording {
 fn expect_no_leak(start: Expedition, keys: Str, edit rng: Rng) -> Bool {
   real = record(start, keys)
   twin = twin_of(start, real.ending.readings, edit rng)
+  expect is_other_range(twin, start)
   other = record(twin, keys)
   expect real.ending.staked is none and other.ending.readings == real.ending.readings
   expect every at in 0..real.screens.size { other.screens[at] == real.screens[at] }
@@ -63,6 +64,11 @@ test "nor do returns, the Station, the nights or the end of her time" {
   _ = expect_no_leak(Expedition(5), "bt\rgbrrbtj\rbnkn" + "r".repeat(75) + "bnns1s", edit rng)
   _ = expect_no_leak(surveyors.methodical_survey(6), visit, edit rng)
   _ = expect_no_leak(surveyors.shrewd_survey(7), visit, edit rng)
+}
+
+test "nor does any page, late in a long survey" {
+  var rng = random.new(99)
+  _ = expect_no_leak(surveyors.methodical_survey(each(1..4)), "ttnns3spp", edit rng)
 }
 
 // Plans to boil everywhere, to fetch wood and to rest, and compares with each pass.

@@ -1,4 +1,10 @@
-import ./player { beside_map, game_after, map_message, render, screen_after, send, words_of }
+import ./app { playing }
+import ./calendar
+import ./expedition { moved_to }
+import ./player {
+  beside_map, game_after, map_message, plan_message, plan_rows, render, screen_after, send,
+  words_of,
+}
 
 test "the map starts at the Station, with the passes still to find" {
   screen = screen_after(1, "")
@@ -189,4 +195,34 @@ test "quitting a survey asks first" {
   expect send(edit app, "n") == screen_after(1, "") and not app.has_quit
   _ = send(edit app, "qy")
   expect app.has_quit
+}
+
+// She has burnt every bundle in range 1, each in a camp of its own, and it's day 5.
+fn longest_survey() -> Expedition {
+  var trip = game_after(1, "lb".repeat(4)).trip
+  for place in copy trip.land.deadwood {
+    while calendar.is_dark(trip.time) { trip.rest() }
+    trip = moved_to(trip, place)
+    trip.gather()
+    _ = trip.boil()
+    for _ in 0..3 { trip.rest() }
+  }
+
+  trip
+}
+
+test "the longest survey fits every page, to the end of her time" {
+  var game = playing(longest_survey())
+  expect send(edit game, "t").contains("Walk to")
+  planned = send(edit game, "tprT")
+  expect plan_rows(planned)[0].starts_with("Rest at Camp T Day 5 ")
+  expect plan_message(planned) == "Not added. You'd have no fuel to boil."
+
+  _ = send(edit game, "p")
+  while not game.trip.is_over() { _ = send(edit game, "r") }
+  map = send(edit game, "")
+  expect map.contains("Coach day, 06:00") and map.contains("0/5")
+  notes = send(edit game, "n")
+  expect notes.contains("20 readings") and notes.contains("Camp T") and notes.contains("Day 5")
+  expect send(edit game, "ns3").contains("stake on Ibex Pass")
 }
