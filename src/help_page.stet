@@ -12,22 +12,26 @@ const skyline = [
   `__/             \/                                \______     (_______)`,
 ]
 
-const commands = [
+// The commands are in two columns. Those on the left may run across the page once they're below the
+// last on the right.
+const left_commands = [
   ("Arrows", "walk (or h j k l)"),
-  ("t", "travel to a place that you know"),
   ("b", "boil, for one bundle of fuel"),
-  ("n", "read the notebook"),
   ("g", "gather deadwood"),
-  ("s", "compare the passes, and stake"),
   ("r", "rest an hour, or sleep at night"),
-  ("q", "quit"),
-]
-
-// These each need a whole row.
-const long_commands = [
   ("p", "plan your next boilings, and see the doubts that they would leave"),
   ("u", "take back a step, or up to three, until the hour turns"),
 ]
+
+const right_commands = [
+  ("t", "travel to a place that you know"),
+  ("n", "read the notebook"),
+  ("s", "compare the passes, and stake"),
+  ("q", "quit"),
+]
+
+const left_column = 1
+const right_column = 42
 
 pub fn draw() -> Frame {
   var frame = page.new("Heights from a Kettle", "Your commission")
@@ -41,20 +45,17 @@ pub fn draw() -> Frame {
 
   var row = 6
   for text in paragraphs { row = page.paragraph(edit frame, row, text) + 1 }
-  for at, (key, action) in commands {
-    (column, width) = if at % 2 == 0 { (1, 6) } else { (42, 1) }
-    draw_command(edit frame, column, row + at / 2, key.pad_start(width), action)
-  }
-
-  for at, (key, action) in long_commands {
-    draw_command(edit frame, 1, row + commands.size / 2 + at, key.pad_start(6), action)
-  }
-
+  draw_commands(edit frame, left_column, row, left_commands)
+  draw_commands(edit frame, right_column, row, right_commands)
   frame.put(1, page.rows - 1, "Press any key. ? brings this letter back.", faint)
   frame
 }
 
-fn draw_command(edit frame: Frame, column: Int, row: Int, key: Str, action: Str) {
-  frame.put(column, row, key, accent)
-  frame.append("  {action}", plain)
+// The keys are right-aligned with the widest, so that what they do lines up.
+fn draw_commands(edit frame: Frame, column: Int, top: Int, commands: [(Str, Str)]) {
+  width = commands.map(((key, _)) => key.size).max() else 0
+  for at, (key, action) in commands {
+    frame.put(column, top + at, key.pad_start(width), accent)
+    frame.append("  {action}", plain)
+  }
 }
