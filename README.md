@@ -9,7 +9,7 @@ It needs a UTF-8 terminal of at least 80 by 24.
     tmp/main 1      # range 1, with the same mountains and weather each time
 
 ## A first game
-Run `tmp/main 1`, which opens on your commission, and type these keys. `h`, `j`, `k` and `l` walk west, south, north and east.
+Run `tmp/main 1`, which opens on your commission, and type these keys. `h`, `j`, `k` and `l` walk west, south, north and east. The last column quotes a part of each screen, without its extra spaces.
 
 | Type | What you do | What appears |
 |-|-|-|
@@ -24,7 +24,7 @@ Run `tmp/main 1`, which opens on your commission, and type these keys. `h`, `j`,
 | `s` | You compare the passes with Wind Gap. The notebook has corrected the difference. | "Ibex Pass 2275 ±209 +101 ±31" |
 | Enter | You stake on Wind Gap, and get the verdict. | "You were right. Wind Gap is the lowest pass." |
 
-Ibex Pass was really 93 m higher. You were also lucky, since you never measured the other three. Press `a` to try the next range, or `q` to quit.
+Ibex Pass was really 93 m higher. You were also lucky, since you never measured the other three. Press `a` to try the range with the next number, or `q` to quit.
 
 ## How to play
 | Key | What it does |
@@ -91,7 +91,7 @@ A proof covers every range and every key, while the tests play a few hundred ran
 **It's proved that:**
 - There's a way from the Station to each pass that crosses no crags, and any two passes differ in height by at least 15 m. So just one is the lowest, and you're right exactly when you named it.
 - Only Enter on the stake page stakes, on the pass that's chosen there. There's no verdict until then, and staking is final.
-- The verdict and the color given to each bar follow the rules above. The list of passes that aren't ruled out holds exactly the other passes that aren't clearly above yours.
+- The verdict and the color given to each bar follow the rules under "Doubts and the verdict". The list of passes that aren't ruled out holds exactly the other passes that aren't clearly above yours.
 
 **It's only tested that** a range has 16 bundles, all within reach, that five days are enough to reach every pass, and that each pass is at most 28 m above the next lower one.
 
@@ -116,7 +116,7 @@ A proof covers every range and every key, while the tests play a few hundred ran
 ### Will my plan come true?
 **It's proved that:**
 - Planning is free: `p` on the map, and every key on the plan page but Enter, leaves the survey as it was. A plan has eight stops at most.
-- Enter carries out just the first stop, and takes it off the plan. The stop happens at the place and time on its row, and leaves the fuel on its row: a boiling burns one bundle for one reading, a gathering adds one bundle, and a rest does neither. It never sleeps through the last night. If the first row has no figures, Enter changes nothing.
+- Enter carries out just the first stop, and takes it off the plan. The stop happens at the place and time on its row, and leaves the fuel on its row: a boiling burns one bundle for one reading, a gathering adds one bundle, and a rest does neither. It never sleeps through the last night. If there's no stop, or the first row has no figures, Enter changes nothing.
 - Whichever key would add a stop, a full plan is the first reason for refusing it, and a stop that has become impossible is the second.
 
 **It's only tested that** a stop leads to the right place, that its doubts and the later rows come true, and that it leaves the survey as the same steps by hand would. The tests also check that a stop is refused just when it couldn't be made, that the other reasons come in the order of NOTES.md, and that the page shows them. Generated plans are followed both with Enter and by hand.

@@ -202,7 +202,8 @@ pub fn Expedition.has_deadwood(self, place: Place) -> Bool {
 
 pub fn Expedition.is_over(self) -> Bool { @time >= deadline }
 
-// The claims below spell out the figures in NOTES.md, so that changing a constant breaks them.
+// The claims below spell out the figures in NOTES.md and README.md, so that changing a constant
+// breaks them.
 spec fn Expedition.has_time(self) -> Bool { @staked is none and @time < 5 * 24 * 60 + 6 * 60 }
 
 spec fn Expedition.has_daylight(self) -> Bool { @has_time() and 6 <= @time / 60 % 24 < 20 }
